@@ -1,0 +1,3 @@
+# sparkmap
+
+Builds a draft ignition table for one engine cylinder. SPEC.md describes it.
