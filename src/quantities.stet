@@ -1,0 +1,9 @@
+// The kinds of number that an engine's description uses. Each is checked as it's read.
+
+pub type Finite = F64 where it.is_finite(), "must be a finite number"
+pub type Positive = F64 where it > 0.0 and it.is_finite(), "must be above 0"
+pub type NonNegative = F64 where it >= 0.0 and it.is_finite(), "must be 0 or more"
+pub type AboveOne = F64 where it > 1.0 and it.is_finite(), "must be above 1"
+
+// A crank angle between the dead centers, in degrees from the top one.
+pub type WithinStroke = F64 where 0.0 < it <= 180.0, "must be above 0 and at most 180"
