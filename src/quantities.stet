@@ -7,3 +7,6 @@ pub type AboveOne = F64 where it > 1.0 and it.is_finite(), "must be above 1"
 
 // A crank angle between the dead centers, in degrees from the top one.
 pub type WithinStroke = F64 where 0.0 < it <= 180.0, "must be above 0 and at most 180"
+
+// The load is the absolute pressure in the cylinder as the intake valve closes.
+pub data OperatingPoint { speed_rpm: Positive, load_kpa: Positive }

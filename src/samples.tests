@@ -1,5 +1,7 @@
 // An ordinary half-liter gasoline cylinder, which the tests share.
+import ./burn { Burn, Wiebe }
 import ./cylinder { Cylinder }
+import ./quantities { OperatingPoint }
 
 pub const sample_cylinder = Cylinder {
   bore_mm: 86.0,
@@ -9,6 +11,19 @@ pub const sample_cylinder = Cylinder {
   intake_closes_deg_btdc: 135.0,
   exhaust_opens_deg_atdc: 130.0,
 }
+
+pub const sample_burn = Burn {
+  curve: :wiebe(Wiebe { a: 5.0, m: 2.0 }),
+  delay_deg: 4.0,
+  duration_deg: 52.0,
+  reference_rpm: 2000.0,
+  reference_kpa: 100.0,
+  speed_exponent: 0.25,
+  load_exponent: -0.2,
+}
+
+// This is the burn's reference point, where nothing is stretched.
+pub const full_load = OperatingPoint { speed_rpm: 2000.0, load_kpa: 100.0 }
 
 // The tolerance is a share of the expected value.
 pub fn is_close(actual: F64, expected: F64, tolerance: F64 = 1e-9) -> Bool {

@@ -1,0 +1,79 @@
+// When the charge burns, and how fast.
+import json { Json }
+import ./quantities { Finite, NonNegative, OperatingPoint, Positive }
+
+// The delay and the duration are those at the reference speed and load. Elsewhere, both are
+// stretched by a power of the speed and a power of the load.
+pub data Burn {
+  curve: Curve,
+  delay_deg: NonNegative,
+  duration_deg: Positive,
+  reference_rpm: Positive,
+  reference_kpa: Positive,
+  speed_exponent: Finite,
+  load_exponent: Finite,
+}
+
+pub type Curve = wiebe(Wiebe) | points(Points)
+
+pub data Wiebe { a: Positive, m: NonNegative }
+
+// The burned fractions at evenly spaced angles, from the start of the burn to its end.
+pub type Points = List<F64> where rises_to_one(it), "must go from 0 to 1, and never fall"
+
+Burn is Json
+
+fn rises_to_one(points: [F64]) -> Bool {
+  points.first() == 0.0
+    and points.last() == 1.0
+    and every at in 1..points.size { points[at - 1] <= points[at] }
+}
+
+// The fraction that has burned, when `progress` of the burn's duration has passed.
+pub fn Curve.burned_at(self, progress: F64) -> F64 {
+  require 0.0 <= progress <= 1.0
+
+  match self {
+    // A plain Wiebe curve only approaches 1. This one is scaled to reach it as the burn ends.
+    :wiebe(wiebe) => (-wiebe.a * progress.pow(wiebe.m + 1.0)).expm1() / (-wiebe.a).expm1()
+    :points(points) => interpolate(points, progress)
+  }
+}
+
+fn interpolate(points: Points, progress: F64) -> F64 {
+  position = progress * F64(points.size - 1)
+  before = position.floor().to_int() else panic("progress is from 0 to 1")
+  if before == points.size - 1 { return points[before] }
+  points[before] + (points[before + 1] - points[before]) * (position - F64(before))
+}
+
+// The least progress at which this fraction has burned, by bisection.
+fn Curve.progress_at(self, burned: F64) -> F64 {
+  var low = 0.0, high = 1.0
+  for _ in 0..40 {
+    middle = (low + high) / 2.0
+    if @burned_at(middle) < burned { low = middle } else { high = middle }
+  }
+
+  high
+}
+
+// The burn that follows one spark, by crank angle.
+pub type Flame { curve: read Curve, pub readonly start_deg: F64, pub readonly end_deg: F64 }
+
+pub fn Burn.flame(self, point: OperatingPoint, advance_deg: F64) -> Flame {
+  stretch = (point.speed_rpm / @reference_rpm).pow(@speed_exponent)
+    * (point.load_kpa / @reference_kpa).pow(@load_exponent)
+  start_deg = @delay_deg * stretch - advance_deg
+  Flame { curve: @curve, start_deg, end_deg: start_deg + @duration_deg * stretch }
+}
+
+pub fn Flame.burned_by(self, crank_deg: F64) -> F64 {
+  if crank_deg <= @start_deg { return 0.0 }
+  if crank_deg >= @end_deg { return 1.0 }
+  @curve.burned_at((crank_deg - @start_deg) / (@end_deg - @start_deg))
+}
+
+pub fn Flame.crank_deg_at(self, burned: F64) -> F64 {
+  @start_deg + (@end_deg - @start_deg) * @curve.progress_at(burned)
+}
