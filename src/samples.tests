@@ -1,6 +1,7 @@
 // An ordinary half-liter gasoline cylinder, which the tests share.
 import ./burn { Burn, Wiebe }
 import ./cylinder { Cylinder }
+import ./heat_loss { HeatLoss }
 import ./quantities { OperatingPoint }
 
 pub const sample_cylinder = Cylinder {
@@ -20,6 +21,13 @@ pub const sample_burn = Burn {
   reference_kpa: 100.0,
   speed_exponent: 0.25,
   load_exponent: -0.2,
+}
+
+pub const sample_heat_loss = HeatLoss {
+  wall_temperature_k: 420.0,
+  scale: 3.26,
+  c1: 2.28,
+  c2: 0.00324,
 }
 
 // This is the burn's reference point, where nothing is stretched.
