@@ -2,6 +2,7 @@
 import ./burn { Burn, Wiebe }
 import ./cylinder { Cylinder }
 import ./heat_loss { HeatLoss }
+import ./knock { Delay, Knock }
 import ./quantities { OperatingPoint }
 
 pub const sample_cylinder = Cylinder {
@@ -28,6 +29,19 @@ pub const sample_heat_loss = HeatLoss {
   scale: 3.26,
   c1: 2.28,
   c2: 0.00324,
+}
+
+pub const sample_knock = Knock {
+  delay: Delay {
+    scale_ms: 17.68,
+    octane: 95.0,
+    octane_exponent: 3.402,
+    reference_kpa: 101.325,
+    pressure_exponent: 1.7,
+    activation_k: 3800.0,
+  },
+  watch_until_burned: 0.9,
+  margin: 0.1,
 }
 
 // This is the burn's reference point, where nothing is stretched.
