@@ -1,6 +1,7 @@
 // An ordinary half-liter gasoline cylinder, which the tests share.
 import ./burn { Burn, Wiebe }
 import ./cylinder { Cylinder }
+import ./engine { Charge, Engine }
 import ./heat_loss { HeatLoss }
 import ./knock { Delay, Knock }
 import ./quantities { OperatingPoint }
@@ -42,6 +43,22 @@ pub const sample_knock = Knock {
   },
   watch_until_burned: 0.9,
   margin: 0.1,
+}
+
+pub const sample_engine = Engine {
+  cylinder: sample_cylinder,
+  charge: Charge {
+    temperature_k: 330.0,
+    gamma: 1.3,
+    gas_constant_j_per_kg_k: 287.0,
+    residual_fraction: 0.06,
+    air_fuel_ratio: 14.7,
+    fuel_mj_per_kg: 43.0,
+    combustion_efficiency: 0.95,
+  },
+  burn: sample_burn,
+  heat_loss: sample_heat_loss,
+  knock: sample_knock,
 }
 
 // This is the burn's reference point, where nothing is stretched.

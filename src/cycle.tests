@@ -1,0 +1,71 @@
+import math { pi }
+import ./samples { full_load, is_close, sample_engine }
+
+fn states_of(engine: Engine, point: OperatingPoint, advance_deg: F64) -> List<State> {
+  var states = List<State>()
+  _ = observe(engine, point, advance_deg, state => states.push(state))
+  states
+}
+
+test "an instant burn at the top, with no heat loss, is the Otto cycle" {
+  var engine = copy sample_engine
+  engine.heat_loss.scale = 0.0
+  engine.cylinder.intake_closes_deg_btdc = 180.0
+  engine.cylinder.exhaust_opens_deg_atdc = 180.0
+  engine.burn.duration_deg = 1e-6
+  outcome = simulate(engine, full_load, engine.burn.delay_deg)
+
+  mass_kg = 100e3 * engine.cylinder.volume_m3(180.0) / (287.0 * 330.0)
+  heat_j = mass_kg * 0.94 / 15.7 * 43e6 * 0.95
+  expect is_close(outcome.torque_nm * 4.0 * pi, heat_j * (1.0 - F64(10).pow(-0.3)))
+
+  rise_kpa = 0.3 * heat_j / engine.cylinder.volume_m3(0.0) / 1000.0
+  expect is_close(outcome.peak_pressure_kpa, 100.0 * F64(10).pow(1.3) + rise_kpa)
+}
+
+test "with a constant delay, the knock integral is the time until the end gas is gone" {
+  var engine = copy sample_engine
+  engine.knock.delay.scale_ms = 10.0
+  engine.knock.delay.octane = 100.0
+  engine.knock.delay.pressure_exponent = 0.0
+  engine.knock.delay.activation_k = 0.0
+  engine.burn.curve = :points([0.0, 0.9, 1.0])
+
+  // From -135 to 10 degrees, at 12 degrees a millisecond.
+  expect is_close(simulate(engine, full_load, 20.0).knock_integral, 145.0 / 12.0 / 10.0)
+}
+
+test "the steps run from valve to valve, wherever the burn is" {
+  states = states_of(sample_engine, full_load, each(134.0, 20.0, -100.0, -129.0))
+  expect states[0].crank_deg == -135.0
+  expect states.last()?.crank_deg == 130.0
+  for at in 1..states.size {
+    expect 0.0 < states[at].crank_deg - states[at - 1].crank_deg < 0.5001
+  }
+}
+
+test "a burn is late if end gas is left when the exhaust valve opens" {
+  // 90% has burned 43.8 degrees after the spark.
+  expect simulate(sample_engine, full_load, -86.0).burns_in_time
+  expect not simulate(sample_engine, full_load, -87.0).burns_in_time
+}
+
+test "however fast heat passes, the gas settles at the wall's temperature" {
+  var engine = copy sample_engine
+  engine.heat_loss.scale = 1e9
+  for state in states_of(engine, full_load, -129.0)[1..] {
+    expect is_close(state.temperature_k, 420.0, 0.005)
+  }
+}
+
+test "absurd constants fail, and don't give an outcome" {
+  var engine = copy sample_engine
+  match each(0..3) {
+    0 => engine.charge.gamma = 1e6
+    1 => engine.burn.speed_exponent = 1e6
+    else => engine.knock.delay.pressure_exponent = 1e6
+  }
+
+  point = OperatingPoint { speed_rpm: 3000.0, load_kpa: 100.0 }
+  expect simulate(engine, point, 20.0) fails Overflow { .. }
+}
