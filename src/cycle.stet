@@ -7,7 +7,7 @@ import ./quantities { OperatingPoint }
 const max_step_deg = 0.5
 
 // However short a phase of the cycle is, as a fast burn may be, it gets this many steps.
-const min_steps = 64
+const min_steps = 128
 
 // The gas at one crank angle, and the totals up to there.
 pub data State {
@@ -157,15 +157,26 @@ fn Cycle.burn_to(self, edit state: State, burned: F64) {
   @set_temperature(edit state, state.temperature_k + heat_j / @heat_capacity_j_per_k())
 }
 
+// The conductance falls as the gas cools, so it's taken halfway through. Taken at the start, it
+// would cool the gas too much, and understate knock.
 fn Cycle.lose_heat(self, edit state: State, seconds: F64) {
+  var halfway = copy state
+  @cool(edit halfway, @conductance_w_per_k(state), seconds / 2.0)
+  @cool(edit state, @conductance_w_per_k(halfway), seconds)
+}
+
+fn Cycle.cool(self, edit state: State, conductance_w_per_k: F64, seconds: F64) {
+  decay = (-conductance_w_per_k * seconds / @heat_capacity_j_per_k()).exp()
+  wall_k = @engine.heat_loss.wall_temperature_k
+  @set_temperature(edit state, wall_k + (state.temperature_k - wall_k) * decay)
+}
+
+fn Cycle.conductance_w_per_k(self, state: State) -> F64 {
   cylinder = @engine.cylinder
   heat_loss = @engine.heat_loss
   gas_speed = heat_loss.gas_speed_m_s(cylinder.mean_piston_speed_m_s(@speed_rpm), @surge_k(state))
-  watts_per_k = cylinder.wall_area_m2(state.volume_m3)
+  cylinder.wall_area_m2(state.volume_m3)
     * heat_loss.coefficient(cylinder.bore_m(), state.pressure_kpa, state.temperature_k, gas_speed)
-  decay = (-watts_per_k * seconds / @heat_capacity_j_per_k()).exp()
-  wall_k = heat_loss.wall_temperature_k
-  @set_temperature(edit state, wall_k + (state.temperature_k - wall_k) * decay)
 }
 
 // Woschni's term for burning. It only counts pressure above that of a cycle with no spark.

@@ -1,4 +1,6 @@
 import math { pi }
+import ./burn { Wiebe }
+import ./cycle_model { modeled_outcome }
 import ./samples { full_load, is_close, sample_engine }
 
 fn states_of(engine: Engine, point: OperatingPoint, advance_deg: F64) -> List<State> {
@@ -68,4 +70,48 @@ test "absurd constants fail, and don't give an outcome" {
 
   point = OperatingPoint { speed_rpm: 3000.0, load_kpa: 100.0 }
   expect simulate(engine, point, 20.0) fails Overflow { .. }
+}
+
+type Dial = Int where 0 <= it <= 20
+
+fn between(low: F64, high: F64, dial: Dial) -> F64 { low + (high - low) * F64(dial) / 20.0 }
+
+test "a Runge-Kutta model agrees, across many engines" (dials: [Dial; 13]) {
+  compare_with_model(dials)
+}
+
+test "the model agrees where heat loss is strongest, and where knock rises most steeply" {
+  compare_with_model([0, 6, 0, 0, 0, 0, 0, 8, 14, 9, 0, 0, 10])
+  compare_with_model([0, 0, 0, 0, 0, 0, 10, 3, 0, 0, 0, 0, 18])
+}
+
+fn compare_with_model(dials: [Dial; 13]) {
+  var engine = copy sample_engine
+  engine.cylinder.bore_mm = between(50.0, 130.0, dials[0])
+  engine.cylinder.compression_ratio = between(7.0, 15.0, dials[1])
+  engine.cylinder.intake_closes_deg_btdc = between(90.0, 180.0, dials[2])
+  engine.cylinder.exhaust_opens_deg_atdc = between(90.0, 180.0, dials[3])
+  engine.charge.temperature_k = between(280.0, 400.0, dials[4])
+  engine.charge.gamma = between(1.25, 1.4, dials[5])
+  engine.burn.curve = :wiebe(Wiebe { a: 5.0, m: between(1.0, 4.0, dials[6]) })
+  engine.burn.duration_deg = between(20.0, 90.0, dials[7])
+  engine.heat_loss.scale = between(0.0, 6.0, dials[8])
+  engine.knock.watch_until_burned = between(0.7, 0.99, dials[9])
+  point = OperatingPoint {
+    speed_rpm: between(500.0, 9000.0, dials[10]),
+    load_kpa: between(20.0, 300.0, dials[11]),
+  }
+
+  advance_deg = between(-20.0, 60.0, dials[12])
+
+  actual = simulate(engine, point, advance_deg)
+  modeled = modeled_outcome(engine, point, advance_deg)
+  expect is_close(actual.knock_integral, modeled.knock_integral, 0.001)
+  expect is_close(actual.peak_pressure_kpa, modeled.peak_pressure_kpa, 0.001)
+  expect actual.burns_in_time == modeled.burns_in_time
+
+  // A bad spark's torque can be near zero, so its error is measured against an ordinary torque,
+  // where the mean effective pressure is ten times the load.
+  ordinary_nm = 10.0 * point.load_kpa * 1000.0 * engine.cylinder.displacement_m3() / (4.0 * pi)
+  expect (actual.torque_nm - modeled.torque_nm).abs() <= 0.001 * ordinary_nm
 }
