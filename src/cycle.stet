@@ -2,7 +2,7 @@
 // opening. The gas is one zone, with a separate temperature for its unburned part.
 import ./burn { Flame }
 import ./engine { Engine }
-import ./quantities { OperatingPoint }
+import ./quantities { Finite, OperatingPoint }
 
 const max_step_deg = 0.5
 
@@ -22,7 +22,7 @@ pub data State {
 }
 
 pub data Outcome {
-  torque_nm: F64,  // The work between the valve events, spread over a four-stroke cycle.
+  torque_nm: Finite,  // The work between the valve events, spread over a four-stroke cycle.
   peak_pressure_kpa: F64,
   knock_integral: F64,
   burns_in_time: Bool,  // Whether the end gas is gone when the exhaust valve opens.

@@ -1,0 +1,100 @@
+// Tries every candidate spark at one speed and load, and ranks the results.
+import ./controller { Advance }
+import ./cycle { Outcome }
+import ./engine { Engine }
+import ./quantities { OperatingPoint }
+
+pub type Verdict = acceptable | knock | late_burn
+
+pub data Trial { advance: Advance, outcome: Outcome, verdict: Verdict }
+
+// What kept a cell from having more torque.
+pub type Limit = torque_peak | range | knock | late_burn
+
+pub fn Trial.is_acceptable(self) -> Bool { @verdict == :acceptable }
+
+pub fn Trial.torque_nm(self) -> F64 { @outcome.torque_nm }
+
+pub fn run_trial(engine: Engine, point: OperatingPoint, advance: Advance) -> Trial {
+  claim if succeeds {
+    result.advance == advance
+      and identical(result.outcome, cycle.simulate(engine, point, F64(advance)))
+      and result.verdict == judge(engine, result.outcome)
+  }
+
+  outcome = cycle.simulate(engine, point, F64(advance))
+  Trial { advance, outcome, verdict: judge(engine, outcome) }
+}
+
+pub fn judge(engine: Engine, outcome: Outcome) -> Verdict {
+  spec is_clear =
+    outcome.knock_integral <= 1.0 - engine.knock.margin and outcome.knock_integral < 1.0
+  claim (result == :knock) == not is_clear
+  claim (result == :acceptable) == (is_clear and outcome.burns_in_time)
+
+  if not engine.knock.keeps_margin(outcome.knock_integral) { return :knock }
+  if outcome.burns_in_time { :acceptable } else { :late_burn }
+}
+
+// A later spark doesn't always knock less, so a search that skipped candidates could miss some.
+pub fn run(engine: Engine, point: OperatingPoint, candidates: [Advance]) -> List<Trial> {
+  claim if succeeds {
+    result.size == candidates.size and every at, trial in result {
+      trial.advance == candidates[at] and identical(trial, run_trial(engine, point, candidates[at]))
+    }
+  }
+
+  candidates.map(advance => run_trial(engine, point, advance))
+}
+
+pub spec fn is_in_order(trials: [Trial]) -> Bool {
+  every at in 0..trials.size {
+    every later in 0..at { trials[later].advance < trials[at].advance }
+  }
+}
+
+// The trials worth using: those that are acceptable, and have more torque than every acceptable
+// spark that's later. The last is the best choice, and each is the next best to the one after it.
+pub fn choices(trials: [Trial]) -> List<Trial> {
+  proved require is_in_order(trials)
+  claim is_in_order(result)
+  claim every choice in result {
+    choice.is_acceptable() and any trial in trials { identical(trial, choice) }
+  }
+
+  claim result.is_empty() == every trial in trials { not trial.is_acceptable() }
+  claim if result.last() is some(best) {
+    every trial in trials {
+      if trial.is_acceptable() { trial.torque_nm() <= best.torque_nm() }
+    }
+  }
+
+  var kept = List<Trial>()
+  for trial in trials {
+    if not trial.is_acceptable() { continue }
+    if kept.last() is some(best) and best.torque_nm() >= trial.torque_nm() { continue }
+    kept.push(trial)
+  }
+
+  kept
+}
+
+// What limits the best choice is whatever stands in the way of the trial with the most torque.
+pub fn limit(trials: [Trial]) -> Limit {
+  require not trials.is_empty()
+  claim any at, peak in trials {
+    (every trial in trials { trial.torque_nm() <= peak.torque_nm() }) and match result {
+      :knock => peak.verdict == :knock
+      :late_burn => peak.verdict == :late_burn
+      :range => peak.is_acceptable() and (at == 0 or at == trials.size - 1)
+      :torque_peak => peak.is_acceptable() and 0 < at < trials.size - 1
+    }
+  }
+
+  peak = trials.find_max_by(trial => trial.torque_nm()) else panic("there is a trial")
+  match trials[peak].verdict {
+    :knock => :knock
+    :late_burn => :late_burn
+    :acceptable => if 0 < peak < trials.size - 1 { :torque_peak } else { :range }
+  }
+}
