@@ -1,0 +1,96 @@
+// Evens out a table by delaying the sparks that stand too far ahead of a neighbor's.
+import json { Json }
+import ./controller { Advance, Degrees }
+
+pub type Jump = Degrees where 0 <= it <= 360
+
+// How far apart two entries may be, at neighboring speeds and at neighboring loads.
+pub data Smoothing { max_speed_jump_deg: Jump, max_load_jump_deg: Jump }
+
+Smoothing is Json
+
+// A table has a row for each load, and a column for each speed.
+pub type Grid<T> = List<List<T>>
+
+// The angles that one cell may take, from the latest to its best. A marked cell has none.
+pub type Ladder = List<Advance>
+  where every at in 0..it.size {
+    every later in 0..at { it[later] < it[at] }
+  }
+
+// Whether a spark in this cell would be no further ahead of any neighbor's than is allowed.
+pub fn Smoothing.allows(
+  self,
+  entries: Grid<Advance?>,
+  row: Size,
+  column: Size,
+  advance: Advance,
+) -> Bool {
+  is_within(advance, @max_speed_jump_deg, entry_at(entries, row, column - 1))
+    and is_within(advance, @max_speed_jump_deg, entry_at(entries, row, column + 1))
+    and is_within(advance, @max_load_jump_deg, entry_at(entries, row - 1, column))
+    and is_within(advance, @max_load_jump_deg, entry_at(entries, row + 1, column))
+}
+
+// A marked cell holds no neighbor back, just as the table's edge doesn't.
+fn is_within(advance: Advance, jump: Jump, neighbor: Advance?) -> Bool {
+  other = neighbor else return true
+  advance <= other + jump
+}
+
+fn entry_at(entries: Grid<Advance?>, row: Int, column: Int) -> Advance? {
+  cells = try entries.get(row)
+  try cells.get(column)
+}
+
+// Starts each cell at its best angle, and moves cells down their ladders until none has to move.
+pub fn Smoothing.apply(self, ladders: Grid<Ladder>) -> Grid<Advance?> {
+  claim is_picked_from(result, ladders)
+  claim @is_settled(result, ladders)
+
+  var entries: Grid<Advance?> = ladders.map(cells => cells.map(ladder => ladder.last()))
+  loop {
+    invariant is_picked_from(entries, ladders)
+
+    next = @pass(ladders, entries)
+    if next == entries { return entries }
+    entries = next
+  }
+}
+
+// Each entry comes from its own cell's ladder, and only an empty ladder gives none.
+pub spec fn is_picked_from(entries: Grid<Advance?>, ladders: Grid<Ladder>) -> Bool {
+  entries.size == ladders.size and every row, cells in ladders {
+    entries[row].size == cells.size and every column, ladder in cells {
+      if entries[row][column] is some(advance) { ladder.has(advance) } else { ladder.is_empty() }
+    }
+  }
+}
+
+// An entry is only too far ahead of a neighbor if it has no later angle to take.
+pub spec fn Smoothing.is_settled(self, entries: Grid<Advance?>, ladders: Grid<Ladder>) -> Bool {
+  every row, cells in ladders {
+    every column, ladder in cells {
+      if entry_at(entries, row, column) is some(advance) {
+        @allows(entries, row, column, advance) or ladder.first() == advance
+      }
+    }
+  }
+}
+
+// Every cell reads the entries of the pass before, so the order of the cells doesn't matter.
+fn Smoothing.pass(self, ladders: Grid<Ladder>, entries: Grid<Advance?>) -> Grid<Advance?> {
+  List.filled_by(ladders.size, row => List.filled_by(ladders[row].size, column => {
+    @pick(ladders[row][column], entries, row, column)
+  }))
+}
+
+fn Smoothing.pick(
+  self,
+  ladder: Ladder,
+  entries: Grid<Advance?>,
+  row: Size,
+  column: Size,
+) -> Advance? {
+  ladder.last_where(advance => @allows(entries, row, column, advance)) else ladder.first()
+}
