@@ -44,15 +44,27 @@ fn entry_at(entries: Grid<Advance?>, row: Int, column: Int) -> Advance? {
 }
 
 // Starts each cell at its best angle, and moves cells down their ladders until none has to move.
+// A later neighbor never allows more, so no cell moves back up, and the loop ends.
 pub fn Smoothing.apply(self, ladders: Grid<Ladder>) -> Grid<Advance?> {
   claim is_picked_from(result, ladders)
   claim @is_settled(result, ladders)
+  claim @delays_least(result, ladders)
 
   var entries: Grid<Advance?> = ladders.map(cells => cells.map(ladder => ladder.last()))
   loop {
     invariant is_picked_from(entries, ladders)
 
+    invariant @delays_least(entries, ladders)
+
     next = @pass(ladders, entries)
+    prove every other: Grid<Advance?> {
+      if is_picked_from(other, ladders) and @is_settled(other, ladders) {
+        is_no_earlier(other, next)
+      }
+    } by {
+      pass_stays_ahead(self, ladders, other, entries, next)
+    }
+
     if next == entries { return entries }
     entries = next
   }
@@ -78,6 +90,23 @@ pub spec fn Smoothing.is_settled(self, entries: Grid<Advance?>, ladders: Grid<La
   }
 }
 
+// No settled table has an earlier spark than this one, in any cell.
+pub spec fn Smoothing.delays_least(self, entries: Grid<Advance?>, ladders: Grid<Ladder>) -> Bool {
+  every other: Grid<Advance?> {
+    if is_picked_from(other, ladders) and @is_settled(other, ladders) {
+      is_no_earlier(other, entries)
+    }
+  }
+}
+
+spec fn is_no_earlier(other: Grid<Advance?>, entries: Grid<Advance?>) -> Bool {
+  every row, cells in other {
+    every column, entry in cells {
+      if entry is some(advance) { is_within(advance, 0, entry_at(entries, row, column)) }
+    }
+  }
+}
+
 // Every cell reads the entries of the pass before, so the order of the cells doesn't matter.
 fn Smoothing.pass(self, ladders: Grid<Ladder>, entries: Grid<Advance?>) -> Grid<Advance?> {
   List.filled_by(ladders.size, row => List.filled_by(ladders[row].size, column => {
@@ -92,5 +121,50 @@ fn Smoothing.pick(
   row: Size,
   column: Size,
 ) -> Advance? {
+  claim every advance in ladder {
+    if @allows(entries, row, column, advance) or ladder.first() == advance {
+      result is some(picked) and advance <= picked
+    }
+  }
+
   ladder.last_where(advance => @allows(entries, row, column, advance)) else ladder.first()
+}
+
+// A settled table that's no earlier than the entries is still no earlier after a pass.
+proof fn pass_stays_ahead(
+  smoothing: Smoothing,
+  ladders: Grid<Ladder>,
+  other: Grid<Advance?>,
+  entries: Grid<Advance?>,
+  next: Grid<Advance?>,
+) {
+  require is_picked_from(other, ladders), smoothing.is_settled(other, ladders)
+  require is_picked_from(entries, ladders), is_no_earlier(other, entries)
+  require every row, cells in ladders {
+    every column, ladder in cells {
+      every advance in ladder {
+        if smoothing.allows(entries, row, column, advance) or ladder.first() == advance {
+          is_within(advance, 0, entry_at(next, row, column))
+        }
+      }
+    }
+  }
+
+  claim is_no_earlier(other, next)
+
+  prove every row in -1..ladders.size + 1 {
+    every column: Int {
+      if entry_at(entries, row, column) is some(ours) {
+        entry_at(other, row, column) is some(theirs) and theirs <= ours
+      }
+    }
+  }
+
+  prove every row, cells in other {
+    every column, entry in cells {
+      if entry is some(advance) and smoothing.allows(other, row, column, advance) {
+        smoothing.allows(entries, row, column, advance)
+      }
+    }
+  }
 }
