@@ -28,6 +28,10 @@ pub fn Cylinder.mean_piston_speed_m_s(self, speed_rpm: F64) -> F64 {
   2.0 * @stroke_m() * speed_rpm / 60.0
 }
 
+pub fn Cylinder.is_closed_at(self, crank_deg: F64) -> Bool {
+  -@intake_closes_deg_btdc < crank_deg < @exhaust_opens_deg_atdc
+}
+
 pub fn Cylinder.volume_m3(self, crank_deg: F64) -> F64 {
   crank_m = @stroke_m() / 2.0
   rod_m = @rod_mm / 1000.0

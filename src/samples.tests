@@ -61,6 +61,9 @@ pub const sample_engine = Engine {
   knock: sample_knock,
 }
 
+// This describes the same engine.
+pub const sample_file: [u8] = embed "../examples/engine.json"
+
 // This is the burn's reference point, where nothing is stretched.
 pub const full_load = OperatingPoint { speed_rpm: 2000.0, load_kpa: 100.0 }
 

@@ -1,0 +1,26 @@
+// The file that the user writes: an engine, its controller and the table to build.
+import json { Json }
+import ./controller { Controller }
+import ./engine { Engine }
+import ./quantities { Positive }
+import ./smoothing { Smoothing }
+
+pub type Axis = List<Positive>
+  where not it.is_empty() and every at in 1..it.size { it[at - 1] < it[at] },
+    "must have at least one value, with each above the one before"
+
+pub data Setup {
+  engine: Engine,
+  controller: Controller,
+  smoothing: Smoothing,
+  speeds_rpm: Axis,
+  loads_kpa: Axis,
+}
+  where engine.cylinder.is_closed_at(-F64(controller.min_advance_deg))
+      and engine.cylinder.is_closed_at(-F64(controller.max_advance_deg)),
+    "the controller's range must lie between the intake valve's closing and the exhaust valve's opening"
+
+Setup is Json
+
+// Nothing has a default, and an unknown name is refused, so a typo can't change the table.
+pub fn parse(source: [u8]) -> Setup { json.decode_strict<Setup>(source) }
