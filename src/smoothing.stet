@@ -18,8 +18,13 @@ pub type Ladder = List<Advance>
     every later in 0..at { it[later] < it[at] }
   }
 
+// Whether this cell's entry is too far ahead of a neighbor's.
+pub fn Smoothing.is_rough(self, entries: Grid<Advance?>, row: Size, column: Size) -> Bool {
+  entry_at(entries, row, column) is some(advance) and not @allows(entries, row, column, advance)
+}
+
 // Whether a spark in this cell would be no further ahead of any neighbor's than is allowed.
-pub fn Smoothing.allows(
+fn Smoothing.allows(
   self,
   entries: Grid<Advance?>,
   row: Size,

@@ -1,0 +1,202 @@
+// Builds the ignition table: sweeps every cell, smooths the best choices, and simulates each final
+// entry again.
+import parallel
+import ./controller { Advance }
+import ./quantities { OperatingPoint, Positive }
+import ./setup { Setup }
+import ./smoothing { Grid, Jump, Ladder }
+import ./sweep { Limit, Trial }
+
+pub data Cell {
+  point: OperatingPoint,
+  limit: Limit,   // What limited the best choice, before any smoothing.
+  entry: Entry?,  // A marked cell has none.
+}
+
+pub data Entry {
+  final: Trial,
+  best: Trial,
+  is_rough: Bool,  // It's too far ahead of a neighbor, and has no later angle that's acceptable.
+}
+
+pub fn Cell.advance(self) -> Advance? { @entry?.final.advance }
+
+pub fn Cell.is_rough(self) -> Bool { @entry is some(entry) and entry.is_rough }
+
+pub fn Entry.is_delayed(self) -> Bool { @final.advance < @best.advance }
+
+spec fn is_acceptable(setup: Setup, point: OperatingPoint, advance: Advance) -> Bool {
+  setup.controller.can_use(advance)
+    and sweep.run_trial(setup.engine, point, advance) returns trial
+    and trial.is_acceptable()
+}
+
+// The trial is what a simulation of an acceptable angle gives at this point.
+spec fn is_sound(setup: Setup, point: OperatingPoint, trial: Trial) -> Bool {
+  is_acceptable(setup, point, trial.advance)
+    and sweep.run_trial(setup.engine, point, trial.advance) returns again
+    and identical(again, trial)
+}
+
+spec fn has_most_torque(setup: Setup, point: OperatingPoint, best: Trial) -> Bool {
+  every advance: Advance {
+    if is_acceptable(setup, point, advance)
+        and sweep.run_trial(setup.engine, point, advance) returns other {
+      other.torque_nm() <= best.torque_nm()
+    }
+  }
+}
+
+// All that's promised of one cell, whatever its neighbors hold.
+spec fn Cell.is_right(self, setup: Setup) -> Bool {
+  opaque
+  entry = @entry else return every advance: Advance { not is_acceptable(setup, @point, advance) }
+  is_sound(setup, @point, entry.final)
+    and is_sound(setup, @point, entry.best)
+    and has_most_torque(setup, @point, entry.best)
+    and entry.final.advance <= entry.best.advance
+}
+
+spec fn is_smooth_or_flagged(setup: Setup, cells: Grid<Cell>) -> Bool {
+  every row in 0..cells.size {
+    every column, cell in cells[row] {
+      (if column > 0 {
+        are_near(cell, cells[row][column - 1], setup.smoothing.max_speed_jump_deg)
+      })
+        and (if row > 0 and column < cells[row - 1].size {
+          are_near(cell, cells[row - 1][column], setup.smoothing.max_load_jump_deg)
+        })
+    }
+  }
+}
+
+// The two entries are within a jump of each other, or else the earlier spark is flagged.
+spec fn are_near(first: Cell, second: Cell, jump: Jump) -> Bool {
+  (some(a), some(b)) = (first.advance(), second.advance()) else return true
+  (a - b <= jump or first.is_rough()) and (b - a <= jump or second.is_rough())
+}
+
+pub fn build(setup: Setup) -> Grid<Cell> {
+  claim if succeeds {
+    result.size == setup.loads_kpa.size and every row, cells in result {
+      cells.size == setup.speeds_rpm.size and every column, cell in cells {
+        cell.point.load_kpa == setup.loads_kpa[row]
+          and cell.point.speed_rpm == setup.speeds_rpm[column]
+          and cell.is_right(setup)
+      }
+    }
+  }
+
+  claim if succeeds { is_smooth_or_flagged(setup, result) }
+
+  surveys = survey_all(setup)
+  advances = smooth(setup, surveys)
+  cells = List.filled_by(surveys.size, row => finish_row(setup, surveys[row], advances, row))
+  prove every row in 0..cells.size {
+    cells[row].size == surveys[row].size and every column, cell in cells[row] {
+      cell.advance() == advances[row][column]
+        and cell.is_rough() == setup.smoothing.is_rough(advances, row, column)
+    }
+  }
+
+  cells
+}
+
+fn survey_all(setup: Setup) -> Grid<Survey> {
+  claim if succeeds {
+    result.size == setup.loads_kpa.size
+      and every row, cells in result { is_surveyed(setup, setup.loads_kpa[row], cells) }
+  }
+
+  parallel.map(setup.loads_kpa, load_kpa => survey_row(setup, load_kpa))
+}
+
+spec fn is_surveyed(setup: Setup, load_kpa: F64, cells: [Survey]) -> Bool {
+  cells.size == setup.speeds_rpm.size and every column, cell in cells {
+    cell.point.load_kpa == load_kpa
+      and cell.point.speed_rpm == setup.speeds_rpm[column]
+      and cell.is_right(setup)
+  }
+}
+
+fn survey_row(setup: Setup, load_kpa: Positive) -> List<Survey> {
+  claim if succeeds { is_surveyed(setup, load_kpa, result) }
+
+  parallel.map(setup.speeds_rpm, speed_rpm => survey(setup, OperatingPoint { speed_rpm, load_kpa }))
+}
+
+fn smooth(setup: Setup, surveys: Grid<Survey>) -> Grid<Advance?> {
+  claim result.size == surveys.size
+  claim every row, cells in surveys {
+    result[row].size == cells.size
+      and every column, cell in cells { cell.offers(result[row][column]) }
+  }
+
+  setup.smoothing.apply(surveys.map(row => row.map(cell => cell.ladder())))
+}
+
+fn finish_row(setup: Setup, surveys: [Survey], advances: Grid<Advance?>, row: Size) -> List<Cell> {
+  proved require row < advances.size and advances[row].size == surveys.size
+  proved require every column, cell in surveys {
+    cell.is_right(setup) and cell.offers(advances[row][column])
+  }
+
+  claim if succeeds {
+    result.size == surveys.size and every column, cell in result {
+      identical(cell.point, surveys[column].point)
+        and cell.is_right(setup)
+        and cell.advance() == advances[row][column]
+        and cell.is_rough() == setup.smoothing.is_rough(advances, row, column)
+    }
+  }
+
+  List.filled_by(surveys.size, column => {
+    is_rough = setup.smoothing.is_rough(advances, row, column)
+    surveys[column].finish(setup, advances[row][column], is_rough)
+  })
+}
+
+// What one cell's sweep found.
+type Survey { point: OperatingPoint, limit: Limit, choices: List<Trial> }
+
+spec fn Survey.is_right(self, setup: Setup) -> Bool {
+  opaque
+  best = @choices.last()
+    else return every advance: Advance { not is_acceptable(setup, @point, advance) }
+  sweep.is_in_order(@choices)
+    and has_most_torque(setup, @point, best)
+    and every choice in @choices { is_sound(setup, @point, choice) }
+}
+
+spec fn Survey.offers(self, entry: Advance?) -> Bool {
+  advance = entry else return @choices.is_empty()
+  any choice in @choices { choice.advance == advance }
+}
+
+fn survey(setup: Setup, point: OperatingPoint) -> Survey {
+  claim if succeeds { identical(result.point, point) and result.is_right(setup) }
+
+  trials = sweep.run(setup.engine, point, setup.controller.candidates())
+  Survey { point, limit: sweep.limit(trials), choices: sweep.choices(trials) }
+}
+
+fn Survey.ladder(self) -> Ladder { @choices.map(choice => choice.advance) }
+
+fn Survey.finish(self, setup: Setup, smoothed: Advance?, is_rough: Bool) -> Cell {
+  proved require @is_right(setup)
+  proved require @offers(smoothed)
+  claim if succeeds { identical(result.point, @point) and result.is_right(setup) }
+  claim if succeeds {
+    result.advance() == smoothed and result.is_rough() == (is_rough and smoothed is not none)
+  }
+
+  advance = smoothed else return Cell { point: @point, limit: @limit, entry: none }
+  final = sweep.run_trial(setup.engine, @point, advance)
+
+  // The promise doesn't rest on the test below, which is a last defense.
+  prove final.is_acceptable()
+  if not final.is_acceptable() { panic("a final entry failed its second simulation") }
+
+  best = @choices.last() else panic("a cell with an entry has a choice")
+  Cell { point: @point, limit: @limit, entry: Entry { final, best, is_rough } }
+}
