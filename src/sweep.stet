@@ -53,6 +53,10 @@ pub spec fn is_in_order(trials: [Trial]) -> Bool {
   }
 }
 
+pub spec fn is_as_good(choice: Trial, other: Trial) -> Bool {
+  choice.advance <= other.advance and choice.torque_nm() >= other.torque_nm()
+}
+
 // The trials worth using: those that are acceptable, and have more torque than every acceptable
 // spark that's later. The last is the best choice, and each is the next best to the one after it.
 pub fn choices(trials: [Trial]) -> List<Trial> {
@@ -62,7 +66,19 @@ pub fn choices(trials: [Trial]) -> List<Trial> {
     choice.is_acceptable() and any trial in trials { identical(trial, choice) }
   }
 
+  claim every trial in trials {
+    if trial.is_acceptable() {
+      any choice in result { is_as_good(choice, trial) }
+    }
+  }
+
   claim result.is_empty() == every trial in trials { not trial.is_acceptable() }
+  claim if result.first() is some(latest) {
+    every trial in trials {
+      if trial.is_acceptable() { trial.advance >= latest.advance }
+    }
+  }
+
   claim if result.last() is some(best) {
     every trial in trials {
       if trial.is_acceptable() { trial.torque_nm() <= best.torque_nm() }

@@ -47,6 +47,12 @@ spec fn has_most_torque(setup: Setup, point: OperatingPoint, best: Trial) -> Boo
   }
 }
 
+spec fn has_nothing_later(setup: Setup, point: OperatingPoint, latest: Advance) -> Bool {
+  every advance: Advance {
+    if is_acceptable(setup, point, advance) { advance >= latest }
+  }
+}
+
 // All that's promised of one cell, whatever its neighbors hold.
 spec fn Cell.is_right(self, setup: Setup) -> Bool {
   opaque
@@ -55,6 +61,7 @@ spec fn Cell.is_right(self, setup: Setup) -> Bool {
     and is_sound(setup, @point, entry.best)
     and has_most_torque(setup, @point, entry.best)
     and entry.final.advance <= entry.best.advance
+    and if entry.is_rough { has_nothing_later(setup, @point, entry.final.advance) }
 }
 
 spec fn is_smooth_or_flagged(setup: Setup, cells: Grid<Cell>) -> Bool {
@@ -128,8 +135,9 @@ fn survey_row(setup: Setup, load_kpa: Positive) -> List<Survey> {
 fn smooth(setup: Setup, surveys: Grid<Survey>) -> Grid<Advance?> {
   claim result.size == surveys.size
   claim every row, cells in surveys {
-    result[row].size == cells.size
-      and every column, cell in cells { cell.offers(result[row][column]) }
+    result[row].size == cells.size and every column, cell in cells {
+      cell.offers(result[row][column], setup.smoothing.is_rough(result, row, column))
+    }
   }
 
   setup.smoothing.apply(surveys.map(row => row.map(cell => cell.ladder())))
@@ -138,7 +146,8 @@ fn smooth(setup: Setup, surveys: Grid<Survey>) -> Grid<Advance?> {
 fn finish_row(setup: Setup, surveys: [Survey], advances: Grid<Advance?>, row: Size) -> List<Cell> {
   proved require row < advances.size and advances[row].size == surveys.size
   proved require every column, cell in surveys {
-    cell.is_right(setup) and cell.offers(advances[row][column])
+    cell.is_right(setup)
+      and cell.offers(advances[row][column], setup.smoothing.is_rough(advances, row, column))
   }
 
   claim if succeeds {
@@ -165,11 +174,13 @@ spec fn Survey.is_right(self, setup: Setup) -> Bool {
     else return every advance: Advance { not is_acceptable(setup, @point, advance) }
   sweep.is_in_order(@choices)
     and has_most_torque(setup, @point, best)
+    and has_nothing_later(setup, @point, @choices[0].advance)
     and every choice in @choices { is_sound(setup, @point, choice) }
 }
 
-spec fn Survey.offers(self, entry: Advance?) -> Bool {
+spec fn Survey.offers(self, entry: Advance?, is_rough: Bool) -> Bool {
   advance = entry else return @choices.is_empty()
+  if is_rough { return @choices.first()?.advance == advance }
   any choice in @choices { choice.advance == advance }
 }
 
@@ -184,7 +195,7 @@ fn Survey.ladder(self) -> Ladder { @choices.map(choice => choice.advance) }
 
 fn Survey.finish(self, setup: Setup, smoothed: Advance?, is_rough: Bool) -> Cell {
   proved require @is_right(setup)
-  proved require @offers(smoothed)
+  proved require @offers(smoothed, is_rough)
   claim if succeeds { identical(result.point, @point) and result.is_right(setup) }
   claim if succeeds {
     result.advance() == smoothed and result.is_rough() == (is_rough and smoothed is not none)
