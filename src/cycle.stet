@@ -31,6 +31,12 @@ pub data Outcome {
 // The constants are so extreme that a number left the range of floats.
 pub data Overflow { point: OperatingPoint }
 
+Overflow is Shown {
+  fn text(self) -> LogLine {
+    "the simulation overflowed at {@point.speed_rpm} rpm and {@point.load_kpa} kPa: check the constants and their units"
+  }
+}
+
 pub fn simulate(engine: Engine, point: OperatingPoint, advance_deg: F64) -> Outcome {
   observe(engine, point, advance_deg, _ => {})
 }

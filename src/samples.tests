@@ -1,10 +1,13 @@
 // An ordinary half-liter gasoline cylinder, which the tests share.
 import ./burn { Burn, Wiebe }
+import ./controller { Controller }
 import ./cylinder { Cylinder }
 import ./engine { Charge, Engine }
 import ./heat_loss { HeatLoss }
 import ./knock { Delay, Knock }
 import ./quantities { OperatingPoint }
+import ./setup { Setup }
+import ./smoothing { Smoothing }
 
 pub const sample_cylinder = Cylinder {
   bore_mm: 86.0,
@@ -63,6 +66,24 @@ pub const sample_engine = Engine {
 
 // This describes the same engine.
 pub const sample_file: [u8] = embed "../examples/engine.json"
+
+pub const small_setup = Setup {
+  engine: sample_engine,
+  controller: Controller { angle_step_deg: 3, min_advance_deg: -7, max_advance_deg: 40 },
+  smoothing: Smoothing { max_speed_jump_deg: 9, max_load_jump_deg: 12 },
+  speeds_rpm: [1000.0, 3000.0, 6000.0],
+  loads_kpa: [30.0, 80.0, 130.0, 220.0],
+}
+
+// With a constant delay, only an early spark burns the end gas soon enough at the lower speed.
+pub fn rough_setup() -> Setup {
+  var setup = Setup { ..small_setup, speeds_rpm: [1000.0, 1200.0], loads_kpa: [100.0] }
+  setup.engine.knock.delay.scale_ms = 26.0
+  setup.engine.knock.delay.octane = 100.0
+  setup.engine.knock.delay.pressure_exponent = 0.0
+  setup.engine.knock.delay.activation_k = 0.0
+  setup
+}
 
 // This is the burn's reference point, where nothing is stretched.
 pub const full_load = OperatingPoint { speed_rpm: 2000.0, load_kpa: 100.0 }

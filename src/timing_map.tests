@@ -1,15 +1,5 @@
-import ./controller { Controller }
 import ./cycle_model { modeled_outcome }
-import ./samples { sample_engine }
-import ./smoothing { Smoothing }
-
-const small_setup = Setup {
-  engine: sample_engine,
-  controller: Controller { angle_step_deg: 3, min_advance_deg: -7, max_advance_deg: 40 },
-  smoothing: Smoothing { max_speed_jump_deg: 9, max_load_jump_deg: 12 },
-  speeds_rpm: [1000.0, 3000.0, 6000.0],
-  loads_kpa: [30.0, 80.0, 130.0, 220.0],
-}
+import ./samples { rough_setup, sample_engine, small_setup }
 
 test "each cell's best choice, or its mark, is what the independent model finds" {
   for cells in build(small_setup) {
@@ -42,12 +32,6 @@ test "a small table is smoothed around its marked cell" {
 }
 
 test "a cell that would knock if it were delayed is left rough" {
-  // With a constant delay, only an early spark burns the end gas soon enough at the lower speed.
-  var setup = Setup { ..small_setup, speeds_rpm: [1000.0, 1200.0], loads_kpa: [100.0] }
-  setup.engine.knock.delay.scale_ms = 26.0
-  setup.engine.knock.delay.octane = 100.0
-  setup.engine.knock.delay.pressure_exponent = 0.0
-  setup.engine.knock.delay.activation_k = 0.0
-  cells = build(setup)
+  cells = build(rough_setup())
   expect cells[0].map(cell => (cell.advance(), cell.is_rough())) == [(33, true), (15, false)]
 }

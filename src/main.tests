@@ -1,0 +1,76 @@
+// These tests run the real main on a simulated machine.
+import json
+import server/scenarios { CommandResult, run_command }
+import ./samples { rough_setup, small_setup }
+
+// The machine has the setup in engine.json.
+fn with_setup(setup: Setup, scene: fn()) {
+  scenarios.run(main, autostart: false, files: [("engine.json", json.encode(setup))], scene)
+}
+
+test "a table with a marked cell is printed, with a warning" with scenarios {
+  stdout = """
+    Spark advance, in degrees before top dead center
+
+    kPa/rpm    1000  3000  6000
+         30    18 T  27 S  36 S
+         80    12 S  21 S  30 S
+        130     0 K   9 S  18 S
+        220  none K   6 K  15 S
+
+    T     at the torque peak
+    K     the angle with the most torque breaks the knock margin
+    S     delayed by smoothing
+    none  no angle is acceptable
+
+    """
+  stderr = "sparkmap: cells with no acceptable angle: 1; cells left rough: 0\n"
+  with_setup(small_setup, () => {
+    expect run_command("build engine.json") == CommandResult { exit_code: 1, stdout, stderr }
+  })
+}
+
+test "a rough cell is flagged, with a warning" with scenarios {
+  with_setup(rough_setup(), () => {
+    ran = run_command("build engine.json")
+    expect ran.stdout.contains("100  !33 K  15 T\n")
+    expect ran.stdout.contains("\n!  rough")
+    expect ran.stderr == "sparkmap: cells with no acceptable angle: 0; cells left rough: 1\n"
+    expect ran.exit_code == 1
+  })
+}
+
+test "a complete table has no warning" with scenarios {
+  with_setup(Setup { ..small_setup, speeds_rpm: [6000.0], loads_kpa: [30.0] }, () => {
+    ran = run_command("build engine.json")
+    expect ran.stdout.contains("30  39 R\n")
+    expect ran.exit_code == 0 and ran.stderr == ""
+  })
+}
+
+test "a burn that never finishes in time is marked, though it doesn't knock" with scenarios {
+  var setup = Setup { ..small_setup, speeds_rpm: [6000.0], loads_kpa: [30.0] }
+  setup.engine.burn.duration_deg = 200.0
+  with_setup(setup, () => {
+    expect run_command("build engine.json").stdout.contains("30  none B\n")
+  })
+}
+
+test "bad input prints no table" with scenarios {
+  var setup = copy small_setup
+  setup.engine.charge.gamma = 1e6
+  with_setup(setup, () => {
+    scenarios.write_file("empty.json", `{}`)
+    for (file, message) in [
+      ("missing.json", `"missing.json": no such file or folder`),
+      ("empty.json", `"engine": is needed`),
+      (
+        "engine.json",
+        "the simulation overflowed at 1000 rpm and 30 kPa: check the constants and their units",
+      ),
+    ] {
+      expect run_command("build {file}")
+        == CommandResult { exit_code: 2, stderr: "sparkmap: {message}\n" }
+    }
+  })
+}

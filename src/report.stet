@@ -1,0 +1,96 @@
+// Lays out a table for a person to read.
+import unicode
+import ./controller { Advance, AngleStep }
+import ./setup { Setup }
+import ./smoothing { Grid }
+import ./timing_map { Cell }
+
+// This stands in a marked cell. It isn't a blank, which a spreadsheet would take for 0.
+const mark = "none"
+
+// What limited a cell's final entry.
+table Reason  | letter: Str | meaning: Str {
+  torque_peak | "T"         | "at the torque peak"
+  knock       | "K"         | "the angle with the most torque breaks the knock margin"
+  late_burn   | "B"         | "the angle with the most torque is still burning when the exhaust opens"
+  range       | "R"         | "at the end of the controller's range"
+  smoothing   | "S"         | "delayed by smoothing"
+}
+
+fn reason_for(cell: Cell) -> Reason {
+  if cell.entry is some(entry) and entry.is_delayed() { return :smoothing }
+  match cell.limit {
+    :torque_peak => :torque_peak
+    :knock => :knock
+    :late_burn => :late_burn
+    :range => :range
+  }
+}
+
+// Prints as many places as the step has, which is exact for any multiple of it.
+fn angle_text(advance: Advance, step: AngleStep) -> Text {
+  require advance.units % step.units == 0
+
+  unused = step.text().size - step.text().without_trailing_zeros().size
+  text = advance.text()
+  text[..text.size - unused]
+}
+
+fn entry_text(setup: Setup, cell: Cell) -> Text {
+  advance = cell.advance() else return mark
+  angle_text(advance, setup.controller.angle_step_deg)
+}
+
+// A heading with the speeds, and then a row for each load.
+fn grid_rows(setup: Setup, cells: Grid<Cell>, show: fn(Cell) -> Text) -> Grid<Text> {
+  var heading: List<Text> = ["kPa/rpm"]
+  for speed_rpm in setup.speeds_rpm { heading.push("{speed_rpm}") }
+
+  var rows: Grid<Text> = [heading]
+  for row, load_kpa in setup.loads_kpa {
+    var texts: List<Text> = ["{load_kpa}"]
+    for cell in cells[row] { texts.push(show(cell)) }
+    rows.push(texts)
+  }
+
+  rows
+}
+
+pub fn table_text(setup: Setup, cells: Grid<Cell>) -> Text {
+  rows = grid_rows(setup, cells, cell => {
+    flag = if cell.is_rough() { "!" } else { "" }
+    "{flag}{entry_text(setup, cell)} {reason_for(cell).letter}"
+  })
+
+  grid = unicode.format_table(rows, List.filled(setup.speeds_rpm.size + 1, unicode.Align.right))
+  "Spark advance, in degrees before top dead center\n\n{grid}\n{legend(cells)}"
+}
+
+// Explains only the signs that this table uses.
+fn legend(cells: Grid<Cell>) -> Text {
+  var rows = Grid<Text>()
+  for reason in Reason.all {
+    if count(cells, cell => reason_for(cell) == reason) > 0 {
+      rows.push([reason.letter, reason.meaning])
+    }
+  }
+
+  if count(cells, cell => cell.entry is none) > 0 { rows.push([mark, "no angle is acceptable"]) }
+  if count(cells, cell => cell.is_rough()) > 0 {
+    rows.push(["!", "rough: too far ahead of a neighbor, but no later angle is acceptable"])
+  }
+
+  unicode.format_table(rows, [])
+}
+
+// Says how much of the table needs a person's attention, if any does.
+pub fn warning(cells: Grid<Cell>) -> LogLine? {
+  marked = count(cells, cell => cell.entry is none)
+  rough = count(cells, cell => cell.is_rough())
+  if marked == 0 and rough == 0 { return none }
+  "cells with no acceptable angle: {marked}; cells left rough: {rough}"
+}
+
+fn count(cells: Grid<Cell>, matches: fn(Cell) -> Bool) -> Int {
+  cells.sum(row => row.count(matches))
+}
