@@ -11,22 +11,35 @@ const output_lost: u8 = 3
 
 // Builds a draft ignition table for the engine that a JSON file describes.
 type Command =
-  | build(file: cli.File)  // print the ignition table
+  | build(file: cli.File, BuildOptions)  // print the ignition table
+
+data BuildOptions {
+  format: Format = :text,  // a table to read, the bare table, or a line for each cell
+}
+
+type Format = text | csv | cells
 
 Command is cli.Cli
+BuildOptions is cli.Cli { format as "--format" }
 
 type Output { text: Text, warning: LogLine? = none }
 
 fn read_setup(file: cli.File) -> Setup { setup.parse(io.reader(file.path()).read_all()) }
 
-fn build(setup: Setup) -> Output {
+fn build(setup: Setup, format: Format) -> Output {
   cells = timing_map.build(setup)
-  Output { text: report.table_text(setup, cells), warning: report.warning(cells) }
+  text = match format {
+    :text => report.table_text(setup, cells)
+    :csv => report.table_csv(setup, cells)
+    :cells => report.cells_csv(setup, cells)
+  }
+
+  Output { text, warning: report.warning(cells) }
 }
 
 fn run(command: Command) -> Output {
   match command {
-    :build(file) => build(read_setup(file))
+    :build(file, options) => build(read_setup(file), options.format)
   }
 }
 

@@ -74,3 +74,25 @@ test "bad input prints no table" with scenarios {
     }
   })
 }
+
+test "the bare table has no number in a marked cell" with scenarios {
+  with_setup(small_setup, () => {
+    ran = run_command("build engine.json --format csv")
+    expect ran.stdout
+      == "kPa/rpm,1000,3000,6000\n30,18,27,36\n80,12,21,30\n130,0,9,18\n220,none,6,15\n"
+    expect ran.exit_code == 1
+  })
+}
+
+test "the list of cells shows what smoothing gave up" with scenarios {
+  with_setup(small_setup, () => {
+    ran = run_command("build engine.json --format cells")
+    lines = ran.stdout.lines()
+    expect lines.size == 13
+    expect lines[0]
+      == "speed_rpm,load_kpa,status,limit,advance_deg,torque_nm,knock_integral,peak_kpa,"
+        + "best_limit,best_advance_deg,best_torque_nm,best_knock_integral,best_peak_kpa"
+    expect lines[10] == "1000,220,marked,knock,,,,,knock,,,,"
+    expect lines[8] == "3000,130,ok,smoothing,9,54.143,0.3326,4436,knock,21,58.359,0.7536,6393"
+  })
+}

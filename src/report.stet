@@ -1,8 +1,10 @@
-// Lays out a table for a person to read.
+// Lays out a table for a person to read, or as CSV.
+import csv
 import unicode
 import ./controller { Advance, AngleStep }
 import ./setup { Setup }
 import ./smoothing { Grid }
+import ./sweep { Trial }
 import ./timing_map { Cell }
 
 // This stands in a marked cell. It isn't a blank, which a spreadsheet would take for 0.
@@ -81,6 +83,51 @@ fn legend(cells: Grid<Cell>) -> Text {
   }
 
   unicode.format_table(rows, [])
+}
+
+// The bare table, to paste into a calibration tool.
+pub fn table_csv(setup: Setup, cells: Grid<Cell>) -> Text {
+  to_csv(grid_rows(setup, cells, cell => entry_text(setup, cell)))
+}
+
+// A line for each cell, with its final entry and then its best choice before smoothing.
+pub fn cells_csv(setup: Setup, cells: Grid<Cell>) -> Text {
+  var heading: List<Text> = ["speed_rpm", "load_kpa", "status", "limit"]
+  heading.extend(trial_columns)
+  heading.push("best_limit")
+  heading.append(trial_columns.map(name => "best_{name}"))
+
+  var rows: Grid<Text> = [heading]
+  for row in cells { rows.append(row.map(cell => cell_fields(setup, cell))) }
+  to_csv(rows)
+}
+
+fn cell_fields(setup: Setup, cell: Cell) -> List<Text> {
+  status = if cell.entry is none { "marked" } else if cell.is_rough() { "rough" } else { "ok" }
+  blanks = List.filled(trial_columns.size, Text(""))
+  var fields: List<Text> = ["{cell.point.speed_rpm}", "{cell.point.load_kpa}", status]
+  fields.push(reason_for(cell).name)
+  fields.append(cell.entry.map(entry => trial_fields(setup, entry.final)) else blanks)
+  fields.push(cell.limit.name)
+  fields.append(cell.entry.map(entry => trial_fields(setup, entry.best)) else blanks)
+  fields
+}
+
+const trial_columns: List<Text> = ["advance_deg", "torque_nm", "knock_integral", "peak_kpa"]
+
+fn trial_fields(setup: Setup, trial: Trial) -> List<Text> {
+  [
+    angle_text(trial.advance, setup.controller.angle_step_deg),
+    trial.outcome.torque_nm.to_fixed(3),
+    trial.outcome.knock_integral.to_fixed(4),
+    trial.outcome.peak_pressure_kpa.to_fixed(0),
+  ]
+}
+
+fn to_csv(rows: Grid<Text>) -> Text {
+  var writer = csv.Writer.for_programs(',', :lf)
+  for row in rows { writer.write_row(row) }
+  writer.take_text()
 }
 
 // Says how much of the table needs a person's attention, if any does.
