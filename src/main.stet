@@ -1,8 +1,11 @@
 // The command line. This is the only module that reads or prints.
 import cli
 import io
+import ./cycle { State }
+import ./quantities { Finite, OperatingPoint, Positive }
 import ./report
 import ./setup { Setup }
+import ./sweep
 import ./timing_map
 
 const needs_attention: u8 = 1
@@ -12,9 +15,22 @@ const output_lost: u8 = 3
 // Builds a draft ignition table for the engine that a JSON file describes.
 type Command =
   | build(file: cli.File, BuildOptions)  // print the ignition table
+  | sweep(file: cli.File, SweepOptions)  // list every candidate spark at one speed and load
+  | trace(file: cli.File, TraceOptions)  // follow one cycle by crank angle
 
 data BuildOptions {
   format: Format = :text,  // a table to read, the bare table, or a line for each cell
+}
+
+data SweepOptions {
+  rpm: Positive,  // the engine's speed
+  kpa: Positive,  // the load, as an absolute pressure
+}
+
+data TraceOptions {
+  rpm: Positive,    // the engine's speed
+  kpa: Positive,    // the load, as an absolute pressure
+  advance: Finite,  // the spark, in degrees before top dead center
 }
 
 type Format = text | csv | cells
@@ -23,6 +39,12 @@ Command is cli.Cli
 BuildOptions is cli.Cli { format as "--format" }
 
 type Output { text: Text, warning: LogLine? = none }
+
+type ValveIsOpen {}
+
+ValveIsOpen is Shown {
+  fn text(self) -> LogLine { "--advance would fire the spark while a valve is open" }
+}
 
 fn read_setup(file: cli.File) -> Setup { setup.parse(io.reader(file.path()).read_all()) }
 
@@ -37,9 +59,25 @@ fn build(setup: Setup, format: Format) -> Output {
   Output { text, warning: report.warning(cells) }
 }
 
+fn sweep_cell(setup: Setup, options: SweepOptions) -> Output {
+  point = OperatingPoint { speed_rpm: options.rpm, load_kpa: options.kpa }
+  trials = sweep.run(setup.engine, point, setup.controller.candidates())
+  Output { text: report.sweep_csv(setup, trials) }
+}
+
+fn trace_cycle(setup: Setup, options: TraceOptions) -> Output {
+  if not setup.engine.cylinder.is_closed_at(-options.advance) { fail ValveIsOpen {} }
+  point = OperatingPoint { speed_rpm: options.rpm, load_kpa: options.kpa }
+  var states = List<State>()
+  _ = cycle.observe(setup.engine, point, options.advance, state => states.push(state))
+  Output { text: report.trace_csv(states) }
+}
+
 fn run(command: Command) -> Output {
   match command {
     :build(file, options) => build(read_setup(file), options.format)
+    :sweep(file, options) => sweep_cell(read_setup(file), options)
+    :trace(file, options) => trace_cycle(read_setup(file), options)
   }
 }
 

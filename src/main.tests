@@ -96,3 +96,37 @@ test "the list of cells shows what smoothing gave up" with scenarios {
     expect lines[8] == "3000,130,ok,smoothing,9,54.143,0.3326,4436,knock,21,58.359,0.7536,6393"
   })
 }
+
+test "a sweep shows where knock begins, and agrees with the table" with scenarios {
+  with_setup(small_setup, () => {
+    ran = run_command("sweep engine.json --rpm 3000 --kpa 130")
+    lines = ran.stdout.lines()
+    expect ran.exit_code == 0 and lines.size == 17
+    expect lines[0] == "advance_deg,torque_nm,knock_integral,peak_kpa,verdict"
+    expect lines[10] == "21,58.359,0.7536,6393,acceptable"
+    expect lines[11].starts_with("24,") and lines[11].ends_with(",knock")
+  })
+}
+
+test "a trace runs from valve to valve, and ends with the sweep's knock integral" with scenarios {
+  with_setup(small_setup, () => {
+    ran = run_command("trace engine.json --rpm 3000 --kpa 130 --advance 21")
+    lines = ran.stdout.lines()
+    expect lines[0]
+      == "crank_deg,volume_cm3,pressure_kpa,temperature_k,end_gas_k,burned,knock_integral"
+    expect lines[1] == "-135.000,524.850,130.0,330.0,330.0,0.0000,0.0000"
+    last = lines[lines.size - 1]
+    expect last.starts_with("130.000,") and last.ends_with(",,1.0000,0.7536")
+  })
+}
+
+test "an impossible speed or spark is refused" with scenarios {
+  with_setup(small_setup, () => {
+    expect run_command("sweep engine.json --rpm 0 --kpa 130").exit_code == 2
+    stderr = "sparkmap: --advance would fire the spark while a valve is open\n"
+    for advance in [135, -130] {
+      expect run_command("trace engine.json --rpm 3000 --kpa 130 --advance {advance}")
+        == CommandResult { exit_code: 2, stderr }
+    }
+  })
+}

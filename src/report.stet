@@ -1,7 +1,8 @@
-// Lays out a table for a person to read, or as CSV.
+// Lays out the results, for a person to read, or as CSV.
 import csv
 import unicode
 import ./controller { Advance, AngleStep }
+import ./cycle { State }
 import ./setup { Setup }
 import ./smoothing { Grid }
 import ./sweep { Trial }
@@ -111,6 +112,34 @@ fn cell_fields(setup: Setup, cell: Cell) -> List<Text> {
   fields.push(cell.limit.name)
   fields.append(cell.entry.map(entry => trial_fields(setup, entry.best)) else blanks)
   fields
+}
+
+pub fn sweep_csv(setup: Setup, trials: [Trial]) -> Text {
+  var rows: Grid<Text> = [trial_columns + ["verdict"]]
+  for trial in trials { rows.push(trial_fields(setup, trial) + [trial.verdict.name]) }
+  to_csv(rows)
+}
+
+pub fn trace_csv(states: [State]) -> Text {
+  var rows: Grid<Text> = [
+    [
+      "crank_deg", "volume_cm3", "pressure_kpa", "temperature_k", "end_gas_k", "burned",
+      "knock_integral",
+    ],
+  ]
+  for state in states {
+    rows.push([
+      state.crank_deg.to_fixed(3),
+      (state.volume_m3 * 1e6).to_fixed(3),
+      state.pressure_kpa.to_fixed(1),
+      state.temperature_k.to_fixed(1),
+      if state.burned < 1.0 { state.end_gas_k.to_fixed(1) } else { "" },
+      state.burned.to_fixed(4),
+      state.knock_integral.to_fixed(4),
+    ])
+  }
+
+  to_csv(rows)
 }
 
 const trial_columns: List<Text> = ["advance_deg", "torque_nm", "knock_integral", "peak_kpa"]
