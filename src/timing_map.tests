@@ -1,5 +1,7 @@
+import json
 import ./cycle_model { modeled_outcome }
 import ./samples { rough_setup, sample_engine, small_setup }
+import ./setup { parse }
 
 test "each cell's best choice, or its mark, is what the independent model finds" {
   for cells in build(small_setup) {
@@ -35,3 +37,27 @@ test "a cell that would knock if it were delayed is left rough" {
   cells = build(rough_setup())
   expect cells[0].map(cell => (cell.advance(), cell.is_rough())) == [(33, true), (15, false)]
 }
+
+// Each of the engine's numbers is tried in turn, since a slip of units can be in any of them.
+test "an extreme constant is refused, overflows or gives finite numbers" {
+  var tiny = Setup { ..small_setup, speeds_rpm: [3000.0], loads_kpa: [80.0] }
+  tiny.controller.angle_step_deg = 30
+  source = json.encode(tiny)
+  var entries = 0
+  for at, byte in source.bytes {
+    if byte != ':' or source[at + 1] is not ('0'..='9' | '-') { continue }
+    end = source.bytes.skip(at + 1, number_bytes)
+    for extreme in ["0", "1", "5e-324", "1e-20", "1.0000000000000002", "1e20", "1e308", "-1e308"] {
+      changed = parse("{source[..at]}:{extreme}{source[end..]}") catch _ { continue }
+      cells = build(changed) catch _ { continue }
+      entry = cells[0][0].entry else continue
+      expect entry.final.outcome.peak_pressure_kpa.is_finite()
+      expect 0.0 <= entry.final.outcome.knock_integral < 1.0
+      entries += 1
+    }
+  }
+
+  expect entries > 50
+}
+
+const number_bytes = ascii_set("0123456789.-e")
