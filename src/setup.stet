@@ -1,5 +1,6 @@
 // The file that the user writes: an engine, its controller and the table to build.
 import json { Json }
+import scan
 import ./controller { Controller }
 import ./engine { Engine }
 import ./quantities { Positive }
@@ -22,5 +23,22 @@ pub data Setup {
 
 Setup is Json
 
+// The library's own message gives a byte offset, which is little help to someone in an editor.
+pub data SyntaxError { at: scan.Position }
+
+SyntaxError is Shown {
+  fn text(self) -> LogLine {
+    "the setup isn't valid JSON, at line {@at.line}, column {@at.column}"
+  }
+}
+
 // Nothing has a default, and an unknown name is refused, so a typo can't change the table.
-pub fn parse(source: [u8]) -> Setup { json.decode_strict<Setup>(source) }
+pub fn parse(source: [u8]) -> Setup {
+  json.decode_strict<Setup>(source) catch json.Error {
+    cause: :not_json,
+    offset: some(offset),
+    ..,
+  } {
+    fail SyntaxError { at: scan.position(source.utf8_lossy(), offset) }
+  }
+}

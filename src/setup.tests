@@ -38,6 +38,10 @@ test "a misspelled name is refused" {
     == `"engine.knock": line 40: margins isn't allowed here. Did you mean margin?`
 }
 
+test "a missing comma is found by its line" {
+  expect refusal("86,", "86") == "the setup isn't valid JSON, at line 5, column 7"
+}
+
 test "an axis has to rise" {
   expect refusal("[30, 50, 70, 90, 110, 130]", each("[]", "[30, 30]", "[50, 30]"))
     == `"loads_kpa": must have at least one value, with each above the one before`
