@@ -24,3 +24,16 @@
    angles, and smoothing delays it no more than it must.
 6. Neighboring entries differ by no more than I allowed, or else I'm told.
 7. The reason given for a cell is the one that limited it.
+
+## Other rules
+- If two angles have the same torque, the later spark is chosen.
+- Smoothing never picks an angle if a later acceptable one has at least as much torque.
+- A marked cell puts no limit on its neighbors, so the entries on its two sides may be far apart.
+- The limit given for a marked cell is whatever rules out its angle with the most torque.
+- An angle that both knocks and burns late counts as knock.
+- With a margin of 0, an integral of exactly 1 still counts as knock.
+- The angle step is at least 0.01 degrees, which bounds a sweep's size. The controller's angles and
+  the jumps may have 8 decimal places. More are refused, and never rounded.
+- The controller's whole range has to lie where both valves are closed.
+- If any simulation overflows, no table is printed. That's reported as bad input, and not as a marked
+  cell.

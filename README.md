@@ -1,3 +1,79 @@
 # sparkmap
 
-Builds a draft ignition table for one engine cylinder. SPEC.md describes it.
+Builds a draft ignition table for one engine cylinder, to start from before a test bench is booked.
+It simulates compression and combustion for every speed, load and spark angle, picks the angle with
+the most torque that keeps clear of predicted knock, smooths the table, and says what limited each
+cell. The prediction is only as good as your constants, so confirm the table on the bench.
+
+## Running it
+Build it with `stet build -o tmp/sparkmap`. Then:
+
+    $ tmp/sparkmap build examples/engine.json
+    Spark advance, in degrees before top dead center
+
+    kPa/rpm     1000     2000     3000     4000     5000     6000
+         30  18.75 T  24.75 S  30.75 S  36.75 S  42.00 R  42.00 R
+         50  16.50 T  22.50 S  28.50 S  34.50 S  38.25 T  41.25 T
+         70  15.00 T  21.00 S  27.00 S  33.00 T  36.00 T  38.25 T
+         90  12.75 K  18.75 S  24.75 S  30.75 S  34.50 T  36.75 T
+        110   6.75 K  12.75 S  18.75 S  24.75 S  30.75 S  35.25 T
+        130   2.25 K   8.25 S  14.25 S  20.25 S  26.25 S  32.25 S
+
+    T  at the torque peak
+    K  the angle with the most torque breaks the knock margin
+    R  at the end of the controller's range
+    S  delayed by smoothing
+
+An angle is *acceptable* if the controller can use it, it keeps the knock margin, and its unburned
+gas is gone before the exhaust valve opens. `B` means that the last of those limited a cell. A cell
+with no acceptable angle reads `none`. A `!` flags a *rough* cell, which is too far ahead of a
+neighbor but has no later acceptable angle.
+
+These print CSV:
+
+    tmp/sparkmap build examples/engine.json --format csv    # the bare table
+    tmp/sparkmap build examples/engine.json --format cells  # each cell, after and before smoothing
+    tmp/sparkmap sweep examples/engine.json --rpm 2000 --kpa 110               # every candidate
+    tmp/sparkmap trace examples/engine.json --rpm 2000 --kpa 110 --advance 15  # one cycle
+
+The exit code is 1 if the table was printed but has a marked or rough cell, 2 for bad input, and 3
+if the output couldn't be written.
+
+## The setup file
+Start from [examples/engine.json](examples/engine.json). Every field is required.
+
+| Part | What it means |
+|-|-|
+| `cylinder` | A slider and crank under a disc-shaped chamber. The cycle runs from the intake valve's closing to the exhaust valve's opening. |
+| `charge` | One zone of ideal gas with a constant `gamma`, which is at `temperature_k` as the intake closes. For a rich mixture, lower `combustion_efficiency`. |
+| `burn` | It starts `delay_deg` after the spark, and lasts `duration_deg`. Both are multiplied by (rpm / `reference_rpm`)^`speed_exponent` × (kPa / `reference_kpa`)^`load_exponent`. |
+| `burn.curve` | `{"wiebe": {"a": 5, "m": 2}}` is 1 − exp(−a x^(m+1)), scaled to end at 1. Or give measured burned fractions at evenly spaced angles, as in `{"points": [0, 0.1, 0.5, 0.9, 1]}`. |
+| `heat_loss` | Woschni's h = `scale` × bore^−0.2 × p^0.8 × T^−0.55 × w^0.8, in m, kPa, K and m/s. `c1` and `c2` are his constants for the gas speed w. |
+| `knock.delay` | τ = `scale_ms` × (`octane` / 100)^`octane_exponent` × (p / `reference_kpa`)^−`pressure_exponent` × exp(`activation_k` / T), where T is that of the unburned gas. The example has Douaud and Eyzat's constants. |
+| `knock` | ∫ dt / τ runs until the fraction `watch_until_burned` has burned, when the unburned gas counts as gone. Knock is predicted at 1, and the integral may be at most 1 − `margin`. |
+| `controller` | Its angle step and range. Every multiple of the step in that range is tried. A negative advance is after top dead center. |
+| `smoothing` | How far apart entries may be, at neighboring speeds and at neighboring loads. 360 turns it off. |
+| `speeds_rpm`, `loads_kpa` | The table's axes, rising. Load is the absolute pressure in the cylinder as the intake closes. |
+
+Torque is one cylinder's indicated work between the valve events, over a four-stroke cycle. It leaves
+out pumping and friction. On four cores, a 16 × 16 table with 65 angles takes about 2 seconds, and a
+32 × 32 table with 481 angles about 50.
+
+## What's proved, and what's tested
+These are proved of every table that's built, taking the simulation's numbers as given:
+- Every entry is a whole multiple of the step, inside the controller's range.
+- A simulation at every entry's final angle keeps the knock margin. Each run also checks this, by
+  simulating the entry again.
+- A cell's best choice has the most torque of its acceptable angles, and its entry is never earlier.
+- A cell is marked exactly when it has no acceptable angle.
+- Neighboring entries are within the allowed jump, unless the earlier spark is flagged as rough, and
+  a rough cell has no later acceptable angle.
+
+Two more are proved of one step each, and how those steps are fed is only tested. Of the angles that
+smoothing is offered, it delays no cell more than it must. And the limit found for a sweep is the one
+that applies to its angle with the most torque.
+
+The physics is only tested: against the Otto cycle, worked examples, and a separate Runge-Kutta
+solution of the same equations, which agrees to about 0.1% over a wide range of engines with Wiebe
+burns. It hasn't been compared with a real engine. Reading the setup, printing, and that ordinary
+constants give a table and don't overflow, are also only tested.
