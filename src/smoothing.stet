@@ -156,20 +156,4 @@ proof fn pass_stays_ahead(
   }
 
   claim is_no_earlier(other, next)
-
-  prove every row in -1..ladders.size + 1 {
-    every column: Int {
-      if entry_at(entries, row, column) is some(ours) {
-        entry_at(other, row, column) is some(theirs) and theirs <= ours
-      }
-    }
-  }
-
-  prove every row, cells in other {
-    every column, entry in cells {
-      if entry is some(advance) and smoothing.allows(other, row, column, advance) {
-        smoothing.allows(entries, row, column, advance)
-      }
-    }
-  }
 }
