@@ -1,6 +1,5 @@
 // A second simulation, to check the first. It shares no code with it: it solves the textbook
 // equation for pressure, in SI units and radians, by Runge-Kutta in fine steps.
-import arrays
 import math { pi }
 import ./cycle { Outcome }
 import ./engine { Engine }
@@ -64,7 +63,9 @@ fn Model.slopes(self, phase: Phase, angle: F64, values: Values) -> Values {
 }
 
 fn moved(values: Values, slopes: Values, by_angle: F64) -> Values {
-  arrays.map([0, 1, 2, 3], at => values[at] + slopes[at] * by_angle)
+  var next = values
+  for at, slope in slopes { next[at] += slope * by_angle }
+  next
 }
 
 fn Model.step(self, phase: Phase, angle: F64, h: F64, values: Values) -> Values {
