@@ -1,7 +1,8 @@
 // These tests run the real main on a simulated machine.
 import json
 import server/scenarios { CommandResult, run_command }
-import ./samples { rough_setup, small_setup }
+import ./controller { Controller }
+import ./samples { constant_delay, rough_setup, small_setup, wide_setup }
 
 // The machine has the setup in engine.json.
 fn with_setup(setup: Setup, scene: fn()) {
@@ -128,5 +129,107 @@ test "an impossible speed or spark is refused" with scenarios {
       expect run_command("trace engine.json --rpm 3000 --kpa 130 --advance {advance}")
         == CommandResult { exit_code: 2, stderr }
     }
+  })
+}
+
+test "a cell is marked if only a spark far past the torque peak is clear of knock" with scenarios {
+  with_setup(wide_setup, () => {
+    stdout = "kPa/rpm,500,1000,2000\n100,-3.00,3.00,9.00\n130,none,2.25,8.25\n"
+    stderr = "sparkmap: cells with no acceptable angle: 1; cells left rough: 0\n"
+    expect run_command("build engine.json --format csv")
+      == CommandResult { exit_code: 1, stdout, stderr }
+    expect run_command("build engine.json").stdout.contains("130   none K  2.25 K  8.25 S\n")
+  })
+}
+
+test "cells whose clear sparks are all too early put no limit on their neighbors" with scenarios {
+  var setup = Setup { ..wide_setup, loads_kpa: [100.0, 130.0, 160.0, 190.0] }
+  setup.controller.max_advance_deg = 63.75
+  stdout = """
+    kPa/rpm,500,1000,2000
+    100,-3.00,3.00,9.00
+    130,none,2.25,8.25
+    160,none,-3.75,2.25
+    190,none,none,3.75
+
+    """
+  stderr = "sparkmap: cells with no acceptable angle: 4; cells left rough: 0\n"
+  with_setup(setup, () => {
+    expect run_command("build engine.json --format csv")
+      == CommandResult { exit_code: 1, stdout, stderr }
+  })
+}
+
+test "a fast burn can be too early within an ordinary range" with scenarios {
+  var setup = Setup { ..wide_setup, speeds_rpm: [500.0], loads_kpa: [130.0] }
+  setup.engine.burn.duration_deg = 30.0
+  setup.controller.max_advance_deg = 42
+  with_setup(setup, () => {
+    ran = run_command("build engine.json --format cells")
+    expect ran.stdout.lines()[1..] == ["500,130,marked,knock,,,,,knock,,,,"]
+    expect ran.exit_code == 1
+  })
+}
+
+test "a spark doesn't pass the torque peak even if every advance lessens knock" with scenarios {
+  var setup = Setup { ..wide_setup, speeds_rpm: [1000.0, 1200.0], loads_kpa: [100.0] }
+  setup.engine.knock.delay = constant_delay(26.0)
+  setup.controller = Controller { angle_step_deg: 3, min_advance_deg: -6, max_advance_deg: 40 }
+  with_setup(setup, () => {
+    ran = run_command("build engine.json --format csv")
+    expect ran.stdout == "kPa/rpm,1000,1200\n100,none,15\n"
+    expect ran.exit_code == 1
+  })
+}
+
+test "a spark may pass the torque peak so that the burn ends in time" with scenarios {
+  var setup = Setup { ..wide_setup, speeds_rpm: [1000.0, 3000.0, 4000.0], loads_kpa: [40.0] }
+  setup.engine.cylinder.exhaust_opens_deg_atdc = 80.0
+  setup.engine.burn.duration_deg = 110.0
+  setup.engine.knock.watch_until_burned = 1.0
+  setup.controller = Controller { angle_step_deg: 3, min_advance_deg: -6, max_advance_deg: 90 }
+  setup.smoothing.max_speed_jump_deg = 360
+  with_setup(setup, () => {
+    expect run_command("build engine.json --format csv")
+      == CommandResult { exit_code: 0, stdout: "kPa/rpm,1000,3000,4000\n40,48,72,84\n" }
+  })
+}
+
+test "a sweep names the sparks that are too early, beyond a peak that knocks" with scenarios {
+  controller = Controller { angle_step_deg: 15, min_advance_deg: -15, max_advance_deg: 75 }
+  stdout = """
+    advance_deg,torque_nm,knock_integral,peak_kpa,verdict
+    -15,42.849,0.7369,3404,acceptable
+    0,48.232,1.7384,5182,knock
+    15,45.805,4.1168,7696,knock
+    30,33.508,5.0173,9566,knock
+    45,16.060,2.5311,9587,knock
+    60,-1.623,0.7879,9134,too_early
+    75,-17.575,0.2351,9084,too_early
+
+    """
+  with_setup(Setup { ..wide_setup, controller }, () => {
+    expect run_command("sweep engine.json --rpm 500 --kpa 130")
+      == CommandResult { exit_code: 0, stdout }
+  })
+}
+
+test "a sweep names the sparks that are too early, though the peak is clear" with scenarios {
+  controller = Controller { angle_step_deg: 10, min_advance_deg: 0, max_advance_deg: 70 }
+  stdout = """
+    advance_deg,torque_nm,knock_integral,peak_kpa,verdict
+    0,30.356,0.2962,2505,acceptable
+    10,32.351,0.5815,3372,acceptable
+    20,32.153,1.0622,4449,knock
+    30,29.205,1.5018,5495,knock
+    40,23.825,1.4478,6206,knock
+    50,17.004,0.9392,6470,knock
+    60,9.709,0.4630,6464,too_early
+    70,2.542,0.2040,6509,too_early
+
+    """
+  with_setup(Setup { ..wide_setup, controller }, () => {
+    expect run_command("sweep engine.json --rpm 1000 --kpa 80")
+      == CommandResult { exit_code: 0, stdout }
   })
 }

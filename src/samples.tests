@@ -75,13 +75,23 @@ pub const small_setup = Setup {
   loads_kpa: [30.0, 80.0, 130.0, 220.0],
 }
 
+// This range reaches sparks so early that the charge burns before it's squeezed enough to knock.
+pub const wide_setup = Setup {
+  engine: sample_engine,
+  controller: Controller { angle_step_deg: 0.75, min_advance_deg: -6, max_advance_deg: 60 },
+  smoothing: Smoothing { max_speed_jump_deg: 6, max_load_jump_deg: 7.5 },
+  speeds_rpm: [500.0, 1000.0, 2000.0],
+  loads_kpa: [100.0, 130.0],
+}
+
+pub fn constant_delay(scale_ms: F64) -> Delay {
+  Delay { ..sample_knock.delay, scale_ms, octane: 100.0, pressure_exponent: 0.0, activation_k: 0.0 }
+}
+
 // With a constant delay, only an early spark burns the end gas soon enough at the lower speed.
 pub fn rough_setup() -> Setup {
   var setup = Setup { ..small_setup, speeds_rpm: [1000.0, 1200.0], loads_kpa: [100.0] }
-  setup.engine.knock.delay.scale_ms = 26.0
-  setup.engine.knock.delay.octane = 100.0
-  setup.engine.knock.delay.pressure_exponent = 0.0
-  setup.engine.knock.delay.activation_k = 0.0
+  setup.engine.knock.delay = constant_delay(26.0)
   setup
 }
 
