@@ -29,6 +29,32 @@ spec fn is_acceptable(setup: Setup, point: OperatingPoint, advance: Advance) -> 
   setup.controller.can_use(advance)
     and sweep.run_trial(setup.engine, point, advance) returns trial
     and trial.is_acceptable()
+    and beats_later_knock(setup, point, trial)
+}
+
+// Each later candidate that breaks the knock margin has less torque.
+spec fn beats_later_knock(setup: Setup, point: OperatingPoint, trial: Trial) -> Bool {
+  every advance: Advance {
+    if advance < trial.advance
+        and setup.controller.can_use(advance)
+        and sweep.run_trial(setup.engine, point, advance) returns later
+        and later.verdict == :knock {
+      later.torque_nm() < trial.torque_nm()
+    }
+  }
+}
+
+// Advance that gains no torque only strains the engine. Whatever counts as acceptable, the one
+// excuse for it is that the later spark wouldn't finish burning.
+spec fn gains_from_advance(setup: Setup, point: OperatingPoint, trial: Trial) -> Bool {
+  every advance: Advance {
+    if advance < trial.advance
+        and setup.controller.can_use(advance)
+        and sweep.run_trial(setup.engine, point, advance) returns later
+        and later.outcome.burns_in_time {
+      later.torque_nm() < trial.torque_nm()
+    }
+  }
 }
 
 // The trial is what a simulation of an acceptable angle gives at this point.
@@ -60,6 +86,7 @@ spec fn Cell.is_right(self, setup: Setup) -> Bool {
   is_sound(setup, @point, entry.final)
     and is_sound(setup, @point, entry.best)
     and has_most_torque(setup, @point, entry.best)
+    and gains_from_advance(setup, @point, entry.final)
     and entry.final.advance <= entry.best.advance
     and if entry.is_rough { has_nothing_later(setup, @point, entry.final.advance) }
 }
@@ -175,7 +202,9 @@ spec fn Survey.is_right(self, setup: Setup) -> Bool {
   sweep.is_in_order(@choices)
     and has_most_torque(setup, @point, best)
     and has_nothing_later(setup, @point, @choices[0].advance)
-    and every choice in @choices { is_sound(setup, @point, choice) }
+    and every choice in @choices {
+      is_sound(setup, @point, choice) and gains_from_advance(setup, @point, choice)
+    }
 }
 
 spec fn Survey.offers(self, entry: Advance?, is_rough: Bool) -> Bool {

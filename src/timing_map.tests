@@ -1,17 +1,23 @@
 import json
 import ./cycle_model { modeled_outcome }
-import ./samples { rough_setup, sample_engine, small_setup }
+import ./samples { rough_setup, small_setup, wide_setup }
 import ./setup { parse }
 
 test "each cell's best choice, or its mark, is what the independent model finds" {
-  for cells in build(small_setup) {
+  var setup = each(small_setup, wide_setup)
+  setup.controller.angle_step_deg = 3
+  for cells in build(setup) {
     for cell in cells {
-      var best: Advance? = none, most_torque = F64.min_value()
-      for degrees in -6..40 by 3 {
-        outcome = modeled_outcome(sample_engine, cell.point, F64(degrees))
-        is_clear = outcome.knock_integral <= 0.9 and outcome.burns_in_time
-        if cell.advance() == Advance(degrees) { expect is_clear }
-        if is_clear and outcome.torque_nm > most_torque {
+      var best: Advance? = none, most_torque = F64.min_value(), knocking_torques = List<F64>()
+      for degrees in -6..=180 by 3 {
+        if Advance(degrees) > setup.controller.max_advance_deg { break }
+        outcome = modeled_outcome(setup.engine, cell.point, F64(degrees))
+        is_acceptable = outcome.knock_integral <= 0.9
+          and outcome.burns_in_time
+          and knocking_torques.all(torque => torque < outcome.torque_nm)
+        if outcome.knock_integral > 0.9 { knocking_torques.push(outcome.torque_nm) }
+        if cell.advance() == Advance(degrees) { expect is_acceptable }
+        if is_acceptable and outcome.torque_nm > most_torque {
           best = Advance(degrees)
           most_torque = outcome.torque_nm
         }
