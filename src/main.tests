@@ -34,7 +34,7 @@ test "a table with a marked cell is printed, with a warning" with scenarios {
 test "a rough cell is flagged, with a warning" with scenarios {
   with_setup(rough_setup(), () => {
     ran = run_command("build engine.json")
-    expect ran.stdout.contains("100  !33 K  15 T\n")
+    expect ran.stdout.contains("100  !21 S  15 T\n")
     expect ran.stdout.contains("\n!  rough")
     expect ran.stderr == "sparkmap: cells with no acceptable angle: 0; cells left rough: 1\n"
     expect ran.exit_code == 1

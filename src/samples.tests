@@ -88,10 +88,13 @@ pub fn constant_delay(scale_ms: F64) -> Delay {
   Delay { ..sample_knock.delay, scale_ms, octane: 100.0, pressure_exponent: 0.0, activation_k: 0.0 }
 }
 
-// With a constant delay, only an early spark burns the end gas soon enough at the lower speed.
+// With a constant delay, only an early spark burns the end gas soon enough at the lower speed. The
+// burn is slow there too, so that spark is still short of the torque peak.
 pub fn rough_setup() -> Setup {
-  var setup = Setup { ..small_setup, speeds_rpm: [1000.0, 1200.0], loads_kpa: [100.0] }
-  setup.engine.knock.delay = constant_delay(26.0)
+  var setup = Setup { ..small_setup, speeds_rpm: [1000.0, 4000.0], loads_kpa: [100.0] }
+  setup.engine.knock.delay = constant_delay(33.0)
+  setup.engine.burn.speed_exponent = -0.5
+  setup.smoothing.max_speed_jump_deg = 3
   setup
 }
 

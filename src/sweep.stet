@@ -4,7 +4,7 @@ import ./cycle { Outcome }
 import ./engine { Engine }
 import ./quantities { OperatingPoint }
 
-pub type Verdict = acceptable | knock | late_burn
+pub type Verdict = acceptable | knock | late_burn | too_early
 
 pub data Trial { advance: Advance, outcome: Outcome, verdict: Verdict }
 
@@ -15,6 +15,7 @@ pub fn Trial.is_acceptable(self) -> Bool { @verdict == :acceptable }
 
 pub fn Trial.torque_nm(self) -> F64 { @outcome.torque_nm }
 
+// Judges one spark by itself. Only a whole sweep can tell that it's too early.
 pub fn run_trial(engine: Engine, point: OperatingPoint, advance: Advance) -> Trial {
   claim if succeeds {
     result.advance == advance
@@ -40,11 +41,45 @@ pub fn judge(engine: Engine, outcome: Outcome) -> Verdict {
 pub fn run(engine: Engine, point: OperatingPoint, candidates: [Advance]) -> List<Trial> {
   claim if succeeds {
     result.size == candidates.size and every at, trial in result {
-      trial.advance == candidates[at] and identical(trial, run_trial(engine, point, candidates[at]))
+      trial.advance == candidates[at]
+        and is_judged(result, at, run_trial(engine, point, candidates[at]))
     }
   }
 
-  candidates.map(advance => run_trial(engine, point, advance))
+  rule_out_early(candidates.map(advance => run_trial(engine, point, advance)))
+}
+
+// The trial at this position is the one that was run alone, but for the verdict `too_early`.
+pub spec fn is_judged(trials: [Trial], at: Int, alone: Trial) -> Bool {
+  is_too_early = alone.is_acceptable() and any later in 0..at {
+    trials[later].verdict == :knock and trials[later].torque_nm() >= alone.torque_nm()
+  }
+
+  identical(trials[at], if is_too_early { Trial { ..alone, verdict: :too_early } } else { alone })
+}
+
+// A spark far past the torque peak can keep the margin, by burning the charge before the piston has
+// squeezed it. That's no way to avoid knock. The trials run from the latest spark to the earliest.
+fn rule_out_early(trials: [Trial]) -> List<Trial> {
+  claim result.size == trials.size and every at, trial in trials { is_judged(result, at, trial) }
+
+  var judged = List<Trial>(), most_knocking_nm = -F64.infinity()
+  for at, trial in trials {
+    invariant judged.size == at and every done in 0..at { is_judged(judged, done, trials[done]) }
+    invariant every later in judged {
+      if later.verdict == :knock { later.torque_nm() <= most_knocking_nm }
+    }
+
+    invariant most_knocking_nm == -F64.infinity() or any later in judged {
+      later.verdict == :knock and later.torque_nm() == most_knocking_nm
+    }
+
+    if trial.verdict == :knock { most_knocking_nm = max(most_knocking_nm, trial.torque_nm()) }
+    is_too_early = trial.is_acceptable() and trial.torque_nm() <= most_knocking_nm
+    judged.push(if is_too_early { Trial { ..trial, verdict: :too_early } } else { trial })
+  }
+
+  judged
 }
 
 pub spec fn is_in_order(trials: [Trial]) -> Bool {
@@ -69,6 +104,14 @@ pub fn choices(trials: [Trial]) -> List<Trial> {
   claim every trial in trials {
     if trial.is_acceptable() {
       any choice in result { is_as_good(choice, trial) }
+    }
+  }
+
+  claim every choice in result {
+    every trial in trials {
+      if trial.is_acceptable() and trial.advance < choice.advance {
+        trial.torque_nm() < choice.torque_nm()
+      }
     }
   }
 
@@ -100,7 +143,7 @@ pub fn limit(trials: [Trial]) -> Limit {
   require not trials.is_empty()
   claim any at, peak in trials {
     (every trial in trials { trial.torque_nm() <= peak.torque_nm() }) and match result {
-      :knock => peak.verdict == :knock
+      :knock => peak.verdict is :knock | :too_early
       :late_burn => peak.verdict == :late_burn
       :range => peak.is_acceptable() and (at == 0 or at == trials.size - 1)
       :torque_peak => peak.is_acceptable() and 0 < at < trials.size - 1
@@ -109,7 +152,7 @@ pub fn limit(trials: [Trial]) -> Limit {
 
   peak = trials.find_max_by(trial => trial.torque_nm()) else panic("there is a trial")
   match trials[peak].verdict {
-    :knock => :knock
+    :knock | :too_early => :knock  // A peak is only too early if it ties with one that knocks.
     :late_burn => :late_burn
     :acceptable => if 0 < peak < trials.size - 1 { :torque_peak } else { :range }
   }

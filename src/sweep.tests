@@ -16,7 +16,7 @@ fn trials_of(rows: [(u8, Verdict)]) -> List<Trial> {
 }
 
 fn ranking_of(rows: [(u8, Verdict)]) -> (List<Advance>, Limit) {
-  trials = trials_of(rows)
+  trials = rule_out_early(trials_of(rows))
   (choices(trials).map(choice => choice.advance), limit(trials))
 }
 
@@ -49,4 +49,35 @@ test "an acceptable angle is found beyond some that knock" {
 test "at full load, an early spark knocks, and a very late one doesn't finish burning" {
   trials = run(sample_engine, full_load, [-100, 0, 40])
   expect trials.map(trial => trial.verdict) == [:late_burn, :acceptable, :knock]
+}
+
+fn verdicts_of(rows: [(u8, Verdict)]) -> List<Verdict> {
+  rule_out_early(trials_of(rows)).map(trial => trial.verdict)
+}
+
+test "a spark is too early if any later one knocks with as much torque" {
+  expect verdicts_of([(2, :knock), (2, :acceptable)]) == [:knock, :too_early]
+  expect verdicts_of([(3, :knock), (1, :knock), (2, :acceptable), (4, :acceptable)])
+    == [:knock, :knock, :too_early, :acceptable]
+}
+
+test "only knock makes a spark too early, and only one that was acceptable" {
+  expect verdicts_of([(3, :late_burn), (2, :acceptable), (1, :acceptable)])
+    == [:late_burn, :acceptable, :acceptable]
+  expect verdicts_of([(3, :knock), (2, :late_burn), (1, :knock)]) == [:knock, :late_burn, :knock]
+}
+
+test "the least gain in torque counts, even below zero" {
+  var trials = trials_of([(0, :knock), (0, :acceptable)])
+  torque_nm = each(-40.0, 0.0, 40.0)
+  trials[0].outcome.torque_nm = torque_nm
+  trials[1].outcome.torque_nm = torque_nm + 1e-12
+  expect rule_out_early(trials)[1].is_acceptable()
+}
+
+test "sparks that are too early leave the limit to the torque peak" {
+  expect ranking_of([(2, :knock), (2, :acceptable)]) == ([], :knock)
+  expect ranking_of([(3, :late_burn), (2, :knock), (1, :acceptable)]) == ([], :late_burn)
+  expect ranking_of([(1, :acceptable), (3, :acceptable), (2, :knock), (1, :acceptable)])
+    == ([0, 1], :torque_peak)
 }

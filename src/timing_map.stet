@@ -216,8 +216,36 @@ spec fn Survey.offers(self, entry: Advance?, is_rough: Bool) -> Bool {
 fn survey(setup: Setup, point: OperatingPoint) -> Survey {
   claim if succeeds { identical(result.point, point) and result.is_right(setup) }
 
+  trials = run_sweep(setup, point)
+  choices = sweep.choices(trials)
+  prove every choice in choices { is_sound(setup, point, choice) }
+  prove every choice in choices { gains_from_advance(setup, point, choice) }
+  Survey { point, limit: sweep.limit(trials), choices }
+}
+
+// The sweep accepts exactly the angles that the table's promises call acceptable.
+fn run_sweep(setup: Setup, point: OperatingPoint) -> List<Trial> {
+  claim if succeeds { not result.is_empty() and sweep.is_in_order(result) }
+  claim if succeeds {
+    every trial in result {
+      if trial.is_acceptable() { is_sound(setup, point, trial) }
+    }
+  }
+
+  claim if succeeds {
+    every advance: Advance {
+      if is_acceptable(setup, point, advance) {
+        any trial in result { trial.advance == advance and trial.is_acceptable() }
+      }
+    }
+  }
+
   trials = sweep.run(setup.engine, point, setup.controller.candidates())
-  Survey { point, limit: sweep.limit(trials), choices: sweep.choices(trials) }
+  prove every trial in trials {
+    trial.is_acceptable() == is_acceptable(setup, point, trial.advance)
+  }
+
+  trials
 }
 
 fn Survey.ladder(self) -> Ladder { @choices.map(choice => choice.advance) }

@@ -41,7 +41,7 @@ test "a small table is smoothed around its marked cell" {
 
 test "a cell that would knock if it were delayed is left rough" {
   cells = build(rough_setup())
-  expect cells[0].map(cell => (cell.advance(), cell.is_rough())) == [(33, true), (15, false)]
+  expect cells[0].map(cell => (cell.advance(), cell.is_rough())) == [(21, true), (15, false)]
 }
 
 // Each of the engine's numbers is tried in turn, since a slip of units can be in any of them.
