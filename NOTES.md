@@ -1,17 +1,10 @@
 # Notes
 
 ## Open questions about the spec
-- **What makes an angle acceptable?** The spec names only the knock margin. But a spark so late that
-  the fuel hardly burns would pass that, so the end gas also has to burn before the exhaust valve
-  opens. Peak pressure, exhaust temperature and low torque rule nothing out.
-- **What if smoothing asks for an angle that knocks?** A later spark isn't always safer, since the
-  end gas waits longer. The cell is then delayed further, to an acceptable angle. If there is none,
-  it keeps its latest acceptable angle and is flagged as rough. It isn't marked, since it has an
-  acceptable angle.
-- **What is load?** It's taken to be the absolute pressure in the cylinder as the intake valve
-  closes, which is close to manifold pressure.
-- **How free is the delay formula?** The user gives the constants of one Arrhenius formula, and not
-  an expression. So it can't describe a fuel whose delay grows with temperature over some range.
+- **Should a spark be refused if the candidates miss the knock that it has passed?** Only the
+  controller's own angles can make a spark too early. If its range starts beyond the angles that
+  knock, or its step jumps over them, a spark far past the torque peak is still acceptable. With the
+  example's engine and a range of 58.5 to 60, the cell at 500 rpm and 130 kPa reads `58.50 R`.
 
 ## Rules that must always hold
 1. No entry in my table is predicted to knock: each is simulated again at its final angle, and keeps
@@ -24,13 +17,25 @@
    angles, and smoothing delays it no more than it must.
 6. Neighboring entries differ by no more than I allowed, or else I'm told.
 7. The reason given for a cell is the one that limited it.
+8. No entry gets clear of knock by firing earlier than a knocking candidate that has as much torque
+   or more.
+9. At every entry, the unburned gas is gone when the exhaust valve opens.
 
 ## Other rules
+- Nothing but rule 8 rules out an angle for being early. One that's past the torque peak only so that
+  the burn ends in time is acceptable. Peak pressure, exhaust temperature and low torque rule nothing
+  out.
+- If smoothing asks for an angle that isn't acceptable, the cell is delayed further, to one that is.
+  If there is none, it keeps its latest acceptable angle, and is rough and not marked.
+- Load is the absolute pressure in the cylinder as the intake valve closes.
+- The knock delay has one Arrhenius formula. The user gives its constants, and not an expression.
+- Torques are compared unrounded.
 - If two angles have the same torque, the later spark is chosen.
 - Smoothing never picks an angle if a later acceptable one has at least as much torque.
 - A marked cell puts no limit on its neighbors, so the entries on its two sides may be far apart.
 - The limit given for a marked cell is whatever rules out its angle with the most torque.
-- An angle that both knocks and burns late counts as knock.
+- An angle that both knocks and burns late counts as knock. One that does either is never
+  `too_early`.
 - With a margin of 0, an integral of exactly 1 still counts as knock.
 - The angle step is at least 0.01 degrees, which bounds a sweep's size. The controller's angles and
   the jumps may have 8 decimal places. More are refused, and never rounded.

@@ -24,9 +24,13 @@ Build it with `stet build -o tmp/sparkmap`. Then:
     R  at the end of the controller's range
     S  delayed by smoothing
 
-An angle is *acceptable* if the controller can use it, it keeps the knock margin, and its unburned
-gas is gone before the exhaust valve opens. `B` means that the last of those limited a cell. A cell
-with no acceptable angle reads `none`. A `!` flags a *rough* cell, which is too far ahead of a
+An angle that the controller can use is *acceptable*, unless `sweep` gives it one of these verdicts:
+- `knock`: it breaks the knock margin.
+- `late_burn`: unburned gas is left when the exhaust valve opens. `B` means that this limited a cell.
+- `too_early`: a later candidate breaks the knock margin and has at least as much torque. So no spark
+  is advanced past the torque peak to get away from knock.
+
+A cell with no acceptable angle reads `none`. A `!` flags a *rough* cell, which is too far ahead of a
 neighbor but has no later acceptable angle.
 
 These print CSV:
@@ -64,6 +68,8 @@ These are proved of every table that's built, taking the simulation's numbers as
 - Every entry is a whole multiple of the step, inside the controller's range.
 - A simulation at every entry's final angle keeps the knock margin. Each run also checks this, by
   simulating the entry again.
+- No entry fires earlier than a knocking candidate that has as much torque or more.
+- Every entry has more torque than each later candidate whose burn ends in time.
 - A cell's best choice has the most torque of its acceptable angles, and its entry is never earlier.
 - A cell is marked exactly when it has no acceptable angle.
 - Neighboring entries are within the allowed jump, unless the earlier spark is flagged as rough, and
