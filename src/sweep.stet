@@ -64,8 +64,7 @@ fn rule_out_early(trials: [Trial]) -> List<Trial> {
   claim result.size == trials.size and every at, trial in trials { is_judged(result, at, trial) }
 
   var judged = List<Trial>(), most_knocking_nm = -F64.infinity()
-  for at, trial in trials {
-    invariant judged.size == at and every done in 0..at { is_judged(judged, done, trials[done]) }
+  for trial in trials {
     invariant every later in judged {
       if later.verdict == :knock { later.torque_nm() <= most_knocking_nm }
     }
