@@ -31,13 +31,42 @@ test "a table with a marked cell is printed, with a warning" with scenarios {
   })
 }
 
+const rough_warning = "sparkmap: cells with no acceptable angle: 0; cells left rough: 1\n"
+
 test "a rough cell is flagged, with a warning" with scenarios {
+  stdout = """
+    Spark advance, in degrees before top dead center
+
+    kPa/rpm   1000  4000
+        100  !21 S  15 T
+
+    T  at the torque peak
+    S  delayed by smoothing
+    !  rough: too far ahead of a neighbor, but no later angle is acceptable
+
+    """
   with_setup(rough_setup(), () => {
-    ran = run_command("build engine.json")
-    expect ran.stdout.contains("100  !21 S  15 T\n")
-    expect ran.stdout.contains("\n!  rough")
-    expect ran.stderr == "sparkmap: cells with no acceptable angle: 0; cells left rough: 1\n"
-    expect ran.exit_code == 1
+    expect run_command("build engine.json")
+      == CommandResult { exit_code: 1, stdout, stderr: rough_warning }
+  })
+}
+
+test "the list of cells calls a rough cell rough, and its neighbor ok" with scenarios {
+  with_setup(rough_setup(), () => {
+    ran = run_command("build engine.json --format cells")
+    expect ran.stdout.lines()[1..] == [
+      "1000,100,rough,smoothing,21,38.966,0.8887,3239,torque_peak,30,40.106,0.8432,4235",
+      "4000,100,ok,torque_peak,15,46.312,0.1906,6139,torque_peak,15,46.312,0.1906,6139",
+    ]
+    expect ran.exit_code == 1 and ran.stderr == rough_warning
+  })
+}
+
+test "the bare table can't flag a rough cell, but still warns of it" with scenarios {
+  stdout = "kPa/rpm,1000,4000\n100,21,15\n"
+  with_setup(rough_setup(), () => {
+    expect run_command("build engine.json --format csv")
+      == CommandResult { exit_code: 1, stdout, stderr: rough_warning }
   })
 }
 

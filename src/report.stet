@@ -104,6 +104,10 @@ pub fn cells_csv(setup: Setup, cells: Grid<Cell>) -> Text {
 }
 
 fn cell_fields(setup: Setup, cell: Cell) -> List<Text> {
+  claim (result[2] == "marked") == (cell.entry is none)
+  claim (result[2] == "rough") == cell.is_rough()
+  claim (result[2] == "ok") == cell.is_ready()
+
   status = if cell.entry is none { "marked" } else if cell.is_rough() { "rough" } else { "ok" }
   blanks = List.filled(trial_columns.size, Text(""))
   var fields: List<Text> = ["{cell.point.speed_rpm}", "{cell.point.load_kpa}", status]
@@ -161,6 +165,8 @@ fn to_csv(rows: Grid<Text>) -> Text {
 
 // Says how much of the table needs a person's attention, if any does.
 pub fn warning(cells: Grid<Cell>) -> LogLine? {
+  claim (result is none) == timing_map.is_ready(cells)
+
   marked = count(cells, cell => cell.entry is none)
   rough = count(cells, cell => cell.is_rough())
   if marked == 0 and rough == 0 { return none }

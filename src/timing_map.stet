@@ -25,6 +25,15 @@ pub fn Cell.is_rough(self) -> Bool { @entry is some(entry) and entry.is_rough }
 
 pub fn Entry.is_delayed(self) -> Bool { @final.advance < @best.advance }
 
+// The cell needs nobody's attention.
+pub spec fn Cell.is_ready(self) -> Bool { @entry is some(entry) and not entry.is_rough }
+
+pub spec fn is_ready(cells: Grid<Cell>) -> Bool {
+  every row in cells {
+    every cell in row { cell.is_ready() }
+  }
+}
+
 spec fn is_acceptable(setup: Setup, point: OperatingPoint, advance: Advance) -> Bool {
   setup.controller.can_use(advance)
     and sweep.run_trial(setup.engine, point, advance) returns trial
