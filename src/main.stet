@@ -49,6 +49,10 @@ ValveIsOpen is Shown {
 fn read_setup(file: cli.File) -> Setup { setup.parse(io.reader(file.path()).read_all()) }
 
 fn build(setup: Setup, format: Format) -> Output {
+  claim if succeeds {
+    (result.warning is none) == timing_map.is_ready(timing_map.build(setup))
+  }
+
   cells = timing_map.build(setup)
   text = match format {
     :text => report.table_text(setup, cells)
@@ -82,9 +86,21 @@ fn run(command: Command) -> Output {
 }
 
 fn main() -> u8 {
+  claim run called or cli.read failed _
+  claim if run failed _ { result == 2 and io.printed() == "".bytes }
+  claim every run(_) returned output {
+    if io.printed() == output.text.bytes {
+      result == if output.warning is none { 0 } else { 1 }
+    } else {
+      result == 3
+    }
+  }
+
   command = cli.read<Command>("sparkmap") catch e { return cli.report(e) }
   output = run(command) catch e { return io.report(bad_input, "sparkmap: {e}") }
-  io.with_stdout(add => add(output.text)) catch e {
+
+  // Unlike the buffered ways to print, this one leaves the exit code to us if a pipe is closed.
+  io.write_stdout(output.text) catch e {
     return io.report(output_lost, "sparkmap: the output is incomplete: {e}")
   }
 

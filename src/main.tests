@@ -1,6 +1,6 @@
 // These tests run the real main on a simulated machine.
 import json
-import server/scenarios { CommandResult, run_command }
+import server/scenarios { CommandResult, run_command, start_command }
 import ./controller { Controller }
 import ./samples { constant_delay, rough_setup, small_setup, wide_setup }
 
@@ -102,6 +102,20 @@ test "bad input prints no table" with scenarios {
       expect run_command("build {file}")
         == CommandResult { exit_code: 2, stderr: "sparkmap: {message}\n" }
     }
+  })
+}
+
+test "lost output gives exit code 3, even if the table has a marked cell" with scenarios {
+  command = each(
+    "build engine.json",
+    "sweep engine.json --rpm 3000 --kpa 130",
+    "trace engine.json --rpm 3000 --kpa 130 --advance 21",
+  )
+  with_setup(small_setup, () => {
+    process = start_command(command)
+    process.close_output()
+    expect process.wait_for_exit(1m) == 3
+    expect process.stderr().starts_with("sparkmap: the output is incomplete: ")
   })
 }
 
