@@ -37,6 +37,20 @@ test "with a constant delay, the knock integral is the time until the end gas is
   expect is_close(simulate(engine, full_load, 20.0).knock_integral, 145.0 / 12.0 / 10.0)
 }
 
+test "the end gas is the whole charge until some has burned, though the burn has begun" {
+  var engine = copy sample_engine
+  engine.burn.curve = :points([0.0, 0.0, 1.0])
+
+  // The burn runs from -16 to 36 degrees, and its first half burns nothing.
+  for state in states_of(engine, full_load, 20.0) {
+    if state.crank_deg <= 10.0 {
+      expect state.end_gas_k == state.temperature_k
+    } else {
+      expect state.end_gas_k < state.temperature_k
+    }
+  }
+}
+
 test "the steps run from valve to valve, wherever the burn is" {
   states = states_of(sample_engine, full_load, each(134.0, 20.0, -100.0, -129.0))
   expect states[0].crank_deg == -135.0
