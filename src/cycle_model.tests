@@ -1,12 +1,19 @@
 // A second simulation, to check the first. It shares no code with it: it solves the textbook
 // equation for pressure, in SI units and radians, by Runge-Kutta in fine steps.
 import math { pi }
+import ./burn { Curve }
 import ./cycle { Outcome }
 import ./engine { Engine }
 import ./quantities { OperatingPoint }
 
-type Model { engine: Engine, point: OperatingPoint, a: F64, m: F64, start: F64, duration: F64 }
-type Phase = compression | watched_burn | final_burn | expansion
+type Model { engine: Engine, point: OperatingPoint, start: F64, duration: F64 }
+
+// A stretch of the cycle within which the equations have no jump.
+type Phase {
+  progress: F64,  // How far through the burn its middle is. Outside the burn, that's not 0 to 1.
+  is_unburned: Bool,
+  is_watched: Bool,
+}
 
 // Pressure, the end gas's temperature, work and the knock integral.
 type Values = [F64; 4]
@@ -21,6 +28,49 @@ fn Model.volume(self, angle: F64) -> F64 {
   swept / (cylinder.compression_ratio - 1.0) + swept / 2.0 * lift
 }
 
+// The fraction of the charge that burns in a radian.
+fn Model.burn_rate(self, phase: Phase, angle: F64) -> F64 {
+  if not (0.0 < phase.progress < 1.0) { return 0.0 }
+  match @engine.burn.curve {
+    :wiebe(wiebe) => {
+      (a, m) = (wiebe.a, wiebe.m)
+      z = max((angle - @start) / @duration, 0.0)
+      a * (m + 1.0) * z.pow(m) * (-a * z.pow(m + 1.0)).exp() / (1.0 - (-a).exp()) / @duration
+    }
+    :points(points) => {
+      lines = F64(points.size - 1)
+      at = (phase.progress * lines).floor().to_int() else panic("it's within the burn")
+      (points[at + 1] - points[at]) * lines / @duration
+    }
+  }
+}
+
+// How far through the burn its rate jumps.
+fn corners(curve: Curve) -> List<F64> {
+  :points(points) = curve else return [0.0, 1.0]
+  List.filled_by(points.size, at => F64(at) / F64(points.size - 1))
+}
+
+// How far through the burn the first of the charge burns.
+fn first_burning(curve: Curve) -> F64 {
+  :points(points) = curve else return 0.0
+  F64(points.count(point => point == 0.0) - 1) / F64(points.size - 1)
+}
+
+// How far through the burn this fraction has burned.
+fn inverse(curve: Curve, burned: F64) -> F64 {
+  match curve {
+    :wiebe(wiebe) => {
+      unburned = 1.0 - burned * (1.0 - (-wiebe.a).exp())
+      (-unburned.ln() / wiebe.a).pow(1.0 / (wiebe.m + 1.0))
+    }
+    :points(points) => {
+      at = points.count(point => point < burned) - 1
+      (F64(at) + (burned - points[at]) / (points[at + 1] - points[at])) / F64(points.size - 1)
+    }
+  }
+}
+
 fn Model.slopes(self, phase: Phase, angle: F64, values: Values) -> Values {
   Engine { cylinder, charge, heat_loss, knock, .. } = @engine
   [p, end_gas, _, _] = values
@@ -31,18 +81,13 @@ fn Model.slopes(self, phase: Phase, angle: F64, values: Values) -> Values {
   dv = (@volume(angle + 1e-5) - @volume(angle - 1e-5)) / 2e-5
   t = t0 * p * v / (p0 * v0)
 
-  var release = 0.0
-  if phase is :watched_burn | :final_burn {
-    fresh = p0 * v0 / (charge.gas_constant_j_per_kg_k * t0) * (1.0 - charge.residual_fraction)
-    fuel = fresh / (1.0 + charge.air_fuel_ratio)
-    z = max((angle - @start) / @duration, 0.0)
-    rate = @a * (@m + 1.0) * z.pow(@m) * (-@a * z.pow(@m + 1.0)).exp() / @duration
-    heat = fuel * charge.fuel_mj_per_kg * 1e6 * charge.combustion_efficiency
-    release = heat * rate / (1.0 - (-@a).exp())
-  }
+  fresh = p0 * v0 / (charge.gas_constant_j_per_kg_k * t0) * (1.0 - charge.residual_fraction)
+  fuel = fresh / (1.0 + charge.air_fuel_ratio)
+  heat = fuel * charge.fuel_mj_per_kg * 1e6 * charge.combustion_efficiency
+  release = heat * @burn_rate(phase, angle)
 
   var w = heat_loss.c1 * cylinder.stroke_mm * 1e-3 * omega / pi
-  if phase != :compression {
+  if not phase.is_unburned {
     swept = @volume(pi) - @volume(0.0)
     w += heat_loss.c2 * swept * t0 / (p0 * v0) * max(p - p0 * (v0 / v).pow(gamma), 0.0)
   }
@@ -53,13 +98,12 @@ fn Model.slopes(self, phase: Phase, angle: F64, values: Values) -> Values {
   loss = h * (2.0 * disc + pi * bore * v / disc) * (t - heat_loss.wall_temperature_k) / omega
 
   dp = (gamma - 1.0) / v * (release - loss) - gamma * p / v * dv
-  warming = if phase == :compression { dp / p + dv / v } else { (gamma - 1.0) / gamma * dp / p }
+  warming = if phase.is_unburned { dp / p + dv / v } else { (gamma - 1.0) / gamma * dp / p }
   delay = knock.delay
   delay_ms = delay.scale_ms * (delay.octane / 100.0).pow(delay.octane_exponent)
     * (delay.activation_k / end_gas).exp()
     / (p / 1e3 / delay.reference_kpa).pow(delay.pressure_exponent)
-  is_watched = phase is :compression | :watched_burn
-  [dp, end_gas * warming, p * dv, if is_watched { 1e3 / delay_ms / omega } else { 0.0 }]
+  [dp, end_gas * warming, p * dv, if phase.is_watched { 1e3 / delay_ms / omega } else { 0.0 }]
 }
 
 fn moved(values: Values, slopes: Values, by_angle: F64) -> Values {
@@ -78,21 +122,24 @@ fn Model.step(self, phase: Phase, angle: F64, h: F64, values: Values) -> Values 
 
 pub fn modeled_outcome(engine: Engine, point: OperatingPoint, advance_deg: F64) -> Outcome {
   burn = engine.burn
-  :wiebe(wiebe) = burn.curve else panic("the model only knows Wiebe's curve")
   per_degree = (point.speed_rpm / burn.reference_rpm).pow(burn.speed_exponent)
     * (point.load_kpa / burn.reference_kpa).pow(burn.load_exponent) * (pi / 180.0)
   start = -advance_deg * pi / 180.0 + burn.delay_deg * per_degree
   duration = burn.duration_deg * per_degree
-  model = Model { engine, point, a: wiebe.a, m: wiebe.m, start, duration }
+  model = Model { engine, point, start, duration }
 
-  unburned = 1.0 - engine.knock.watch_until_burned * (1.0 - (-wiebe.a).exp())
-  gone = start + duration * (-unburned.ln() / wiebe.a).pow(1.0 / (wiebe.m + 1.0))
+  lit = start + duration * first_burning(burn.curve)
+  gone = start + duration * inverse(burn.curve, engine.knock.watch_until_burned)
   exhaust = engine.cylinder.exhaust_opens_deg_atdc * pi / 180.0
-  edges = [model.intake(), start, gone, start + duration, exhaust].map(edge => min(edge, exhaust))
+  events = corners(burn.curve).map(z => start + duration * z) + [model.intake(), gone, exhaust]
+  edges = events.filter(edge => edge <= exhaust).sorted_by(edge => edge)
 
   var values: Values = [point.load_kpa * 1e3, engine.charge.temperature_k, 0.0, 0.0]
   var peak = 0.0
-  for at, phase in Phase.all {
+  for at in 0..edges.size - 1 {
+    middle = (edges[at] + edges[at + 1]) / 2.0
+    progress = (middle - start) / duration
+    phase = Phase { progress, is_unburned: middle < lit, is_watched: middle < gone }
     h = (edges[at + 1] - edges[at]) / 500.0
     for step in 0..500 {
       values = model.step(phase, edges[at] + h * F64(step), h, values)
