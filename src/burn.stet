@@ -58,22 +58,48 @@ fn Curve.progress_at(self, burned: F64) -> F64 {
   high
 }
 
+// The most progress at which nothing has burned.
+fn Curve.idle_progress(self) -> F64 {
+  :points(points) = self else return 0.0
+  last_zero = points.find_last_where(point => point == 0.0) else panic("points begin with 0")
+  F64(last_zero) / F64(points.size - 1)
+}
+
 // The burn that follows one spark, by crank angle.
-pub type Flame { curve: read Curve, pub readonly start_deg: F64, pub readonly end_deg: F64 }
+pub type Flame {
+  curve: read Curve,
+  start_deg: F64,
+  pub readonly lit_deg: F64,  // This is after the start, if the curve begins with several zeros.
+  pub readonly end_deg: F64,
+}
 
 pub fn Burn.flame(self, point: OperatingPoint, advance_deg: F64) -> Flame {
   stretch = (point.speed_rpm / @reference_rpm).pow(@speed_exponent)
     * (point.load_kpa / @reference_kpa).pow(@load_exponent)
   start_deg = @delay_deg * stretch - advance_deg
-  Flame { curve: @curve, start_deg, end_deg: start_deg + @duration_deg * stretch }
+  end_deg = start_deg + @duration_deg * stretch
+  lit_deg = start_deg + (end_deg - start_deg) * @curve.idle_progress()
+  Flame { curve: @curve, start_deg, lit_deg, end_deg }
 }
 
 pub fn Flame.burned_by(self, crank_deg: F64) -> F64 {
-  if crank_deg <= @start_deg { return 0.0 }
+  if crank_deg <= @lit_deg { return 0.0 }
   if crank_deg >= @end_deg { return 1.0 }
   @curve.burned_at((crank_deg - @start_deg) / (@end_deg - @start_deg))
 }
 
-pub fn Flame.crank_deg_at(self, burned: F64) -> F64 {
-  @start_deg + (@end_deg - @start_deg) * @curve.progress_at(burned)
+pub fn Flame.crank_deg_at(self, burned: F64) -> F64 { @crank_deg_after(@curve.progress_at(burned)) }
+
+// A curve with more points than this bends little at each, and a step for each would be slow.
+const max_corners = 64
+
+// The angles at which a coarse measured curve turns from one line to the next.
+pub fn Flame.corners_deg(self) -> List<F64> {
+  :points(points) = @curve else return []
+  if points.size > max_corners { return [] }
+  List.filled_by(points.size, at => @crank_deg_after(F64(at) / F64(points.size - 1)))
+}
+
+fn Flame.crank_deg_after(self, progress: F64) -> F64 {
+  @start_deg + (@end_deg - @start_deg) * progress
 }

@@ -104,18 +104,31 @@ fn Cycle.new(engine: Engine, point: OperatingPoint, advance_deg: F64) -> Cycle {
 fn Cycle.step_ends(self) -> List<F64> {
   last_deg = @engine.cylinder.exhaust_opens_deg_atdc
   var ends = List<F64>(), from_deg = @initial.crank_deg
-  for event_deg in [@flame.start_deg, @end_gas_gone_deg, @flame.end_deg, last_deg] {
+  for event_deg in [@flame.lit_deg, @end_gas_gone_deg, @flame.end_deg, last_deg] {
     to_deg = min(event_deg, last_deg)
     if to_deg <= from_deg { continue }
-    span_deg = to_deg - from_deg
-    needed = (span_deg / max_step_deg).ceil().to_int() else panic("a phase is within one turn")
-    steps = max(needed, min_steps)
-    for step in 1..steps { ends.push(from_deg + span_deg * F64(step) / F64(steps)) }
-    ends.push(to_deg)
+    @add_phase(edit ends, from_deg, to_deg)
     from_deg = to_deg
   }
 
   ends
+}
+
+// The pressure often peaks at a corner of a measured curve, so a step ends on each. The stretches
+// between them share the phase's steps by length, and one that burns steeply gets more.
+fn Cycle.add_phase(self, edit ends: List<F64>, start_deg: F64, end_deg: F64) {
+  corners = @flame.corners_deg().filter(corner_deg => start_deg < corner_deg < end_deg)
+  var from_deg = start_deg
+  for to_deg in corners + [end_deg] {
+    span_deg = to_deg - from_deg
+    burned = @flame.burned_by(to_deg) - @flame.burned_by(from_deg)
+    share = max(span_deg / (end_deg - start_deg), burned)
+    needed = max(span_deg / max_step_deg, share * F64(min_steps))
+    steps = needed.ceil().to_int() else panic("a phase is within one turn")
+    for step in 1..steps { ends.push(from_deg + span_deg * F64(step) / F64(steps)) }
+    ends.push(to_deg)
+    from_deg = to_deg
+  }
 }
 
 // The piston moves halfway with no heat, then the heat passes with the piston still, and then it

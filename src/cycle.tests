@@ -1,5 +1,5 @@
 import math { pi }
-import ./burn { Wiebe }
+import ./burn { Curve, Points, Wiebe }
 import ./cycle_model { modeled_outcome }
 import ./samples { full_load, is_close, sample_engine }
 
@@ -52,7 +52,9 @@ test "the end gas is the whole charge until some has burned, though the burn has
 }
 
 test "the steps run from valve to valve, wherever the burn is" {
-  states = states_of(sample_engine, full_load, each(134.0, 20.0, -100.0, -129.0))
+  var engine = copy sample_engine
+  engine.burn.curve = each(sample_engine.burn.curve, Curve.points([0.0, 0.0, 0.3, 1.0, 1.0]))
+  states = states_of(engine, full_load, each(134.0, 20.0, -100.0, -129.0))
   expect states[0].crank_deg == -135.0
   expect states.last()?.crank_deg == 130.0
   for at in 1..states.size {
@@ -99,7 +101,60 @@ test "the model agrees where heat loss is strongest, and where knock rises most 
   compare_with_model([0, 0, 0, 0, 0, 0, 10, 3, 0, 0, 0, 0, 18])
 }
 
-fn compare_with_model(dials: [Dial; 13]) {
+// How much burns from each point to the next, in proportion. A zero makes a flat stretch.
+type Rises = List<Dial> where it.size <= 8 and it.any(rise => rise > 0)
+
+fn points_of(rises: Rises) -> Points {
+  List.filled_by(rises.size + 1, at => F64(rises[..at].sum()) / F64(rises.sum()))
+}
+
+test "the model agrees for measured curves too" (dials: [Dial; 13], rises: Rises) {
+  compare_with_model(dials, points_of(rises))
+}
+
+test "the model agrees where the pressure peaks at a corner of the curve" {
+  compare_with_model([0; 13], [0.0, 1.0, 1.0])
+  compare_with_model([0, 11, 1, 0, 9, 16, 20, 0, 4, 20, 1, 0, 0], [0.0, 0.1, 0.5, 0.9, 1.0])
+}
+
+test "the model agrees on knock, however many zeros the curve begins with" {
+  points = List.filled(each(1..=8), 0.0) + [1.0, 1.0]
+  compare_with_model([20, 6, 20, 20, 4, 0, 6, 0, 14, 0, 14, 14, 20], points)
+}
+
+test "the model agrees on knock where most of the charge burns along one steep line" {
+  compare_with_model([0, 0, 0, 0, 0, 0, 0, 0, 0, 0, 0, 0, 14], points_of([1, 0, 0, 17]))
+  points = points_of(each([1, 0, 0, 0, 0, 0, 0, 20], [20, 0, 0, 0, 0, 0, 0, 1]))
+  compare_with_model([16, 0, 1, 20, 0, 20, 0, 8, 0, 0, 0, 20, 20], points)
+  compare_with_model([0, 20, 20, 0, 20, 11, 9, 20, 20, 20, 0, 0, 10], points)
+}
+
+test "the model agrees where the end gas is gone just as the curve goes flat" {
+  var dials: [Dial; 13] = [10; 13]
+  dials[9] = 0  // It's watched until 0.7 has burned.
+  compare_with_model(dials, [0.0, 0.7, 0.7, 1.0])
+}
+
+// A smooth burn as a bench would record it, with a flat stretch at each end.
+fn recorded_points(size: Size) -> Points {
+  List.filled_by(size, at => {
+    progress = (1.4 * F64(at) / F64(size - 1) - 0.2).clamp(0.0, 1.0)
+    (1.0 - (progress * pi).cos()) / 2.0
+  })
+}
+
+test "the model agrees for a fine curve, with or without a step for each point" {
+  compare_with_model([each(0, 10, 20); 13], recorded_points(each(64, 65, 300)))
+}
+
+test "a very fine curve doesn't take a step for each point" {
+  var engine = copy sample_engine
+  engine.burn.curve = :points(recorded_points(5000))
+  expect states_of(engine, full_load, 20.0).size < 800
+}
+
+// Without points, the burn follows one of Wiebe's curves.
+fn compare_with_model(dials: [Dial; 13], points: Points? = none) {
   var engine = copy sample_engine
   engine.cylinder.bore_mm = between(50.0, 130.0, dials[0])
   engine.cylinder.compression_ratio = between(7.0, 15.0, dials[1])
@@ -108,6 +163,7 @@ fn compare_with_model(dials: [Dial; 13]) {
   engine.charge.temperature_k = between(280.0, 400.0, dials[4])
   engine.charge.gamma = between(1.25, 1.4, dials[5])
   engine.burn.curve = :wiebe(Wiebe { a: 5.0, m: between(1.0, 4.0, dials[6]) })
+  if points is some(measured) { engine.burn.curve = :points(measured) }
   engine.burn.duration_deg = between(20.0, 90.0, dials[7])
   engine.heat_loss.scale = between(0.0, 6.0, dials[8])
   engine.knock.watch_until_burned = between(0.7, 0.99, dials[9])

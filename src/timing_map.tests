@@ -48,6 +48,7 @@ test "a cell that would knock if it were delayed is left rough" {
 test "an extreme constant is refused, overflows or gives finite numbers" {
   var tiny = Setup { ..small_setup, speeds_rpm: [3000.0], loads_kpa: [80.0] }
   tiny.controller.angle_step_deg = 30
+  if each(false, true) { tiny.engine.burn.curve = :points([0.0, 0.0, 0.3, 1.0, 1.0]) }
   source = json.encode(tiny)
   var entries = 0
   for at, byte in source.bytes {
