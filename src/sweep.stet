@@ -51,11 +51,15 @@ pub fn run(engine: Engine, point: OperatingPoint, candidates: [Advance]) -> List
 
 // The trial at this position is the one that was run alone, but for the verdict `too_early`.
 pub spec fn is_judged(trials: [Trial], at: Int, alone: Trial) -> Bool {
-  is_too_early = alone.is_acceptable() and any later in 0..at {
-    trials[later].verdict == :knock and trials[later].torque_nm() >= alone.torque_nm()
-  }
-
+  is_too_early = alone.is_acceptable() and has_later_knock(trials, at, alone.torque_nm())
   identical(trials[at], if is_too_early { Trial { ..alone, verdict: :too_early } } else { alone })
+}
+
+// A spark later than this position knocks, with at least this much torque.
+spec fn has_later_knock(trials: [Trial], at: Int, torque_nm: F64) -> Bool {
+  any later in 0..at {
+    trials[later].verdict == :knock and trials[later].torque_nm() >= torque_nm
+  }
 }
 
 // A spark far past the torque peak can keep the margin, by burning the charge before the piston has
@@ -137,12 +141,25 @@ pub fn choices(trials: [Trial]) -> List<Trial> {
   kept
 }
 
+// The trial at this position has the most torque, and is the latest spark that has.
+pub spec fn is_peak(trials: [Trial], at: Int) -> Bool {
+  (every trial in trials { trial.torque_nm() <= trials[at].torque_nm() })
+    and every later in 0..at { trials[later].torque_nm() < trials[at].torque_nm() }
+}
+
+pub spec fn is_too_early_with_cause(trials: [Trial]) -> Bool {
+  every at, trial in trials {
+    if trial.verdict == :too_early { has_later_knock(trials, at, trial.torque_nm()) }
+  }
+}
+
 // What limits the best choice is whatever stands in the way of the trial with the most torque.
 pub fn limit(trials: [Trial]) -> Limit {
   require not trials.is_empty()
+  proved require is_too_early_with_cause(trials)
   claim any at, peak in trials {
-    (every trial in trials { trial.torque_nm() <= peak.torque_nm() }) and match result {
-      :knock => peak.verdict is :knock | :too_early
+    is_peak(trials, at) and match result {
+      :knock => peak.verdict == :knock
       :late_burn => peak.verdict == :late_burn
       :range => peak.is_acceptable() and (at == 0 or at == trials.size - 1)
       :torque_peak => peak.is_acceptable() and 0 < at < trials.size - 1
@@ -150,9 +167,13 @@ pub fn limit(trials: [Trial]) -> Limit {
   }
 
   peak = trials.find_max_by(trial => trial.torque_nm()) else panic("there is a trial")
+
+  // A later spark would have had as much torque, so the panic below is never reached.
+  prove trials[peak].verdict != :too_early
   match trials[peak].verdict {
-    :knock | :too_early => :knock  // A peak is only too early if it ties with one that knocks.
+    :knock => :knock
     :late_burn => :late_burn
     :acceptable => if 0 < peak < trials.size - 1 { :torque_peak } else { :range }
+    :too_early => panic("the peak is never too early")
   }
 }

@@ -81,3 +81,9 @@ test "sparks that are too early leave the limit to the torque peak" {
   expect ranking_of([(1, :acceptable), (3, :acceptable), (2, :knock), (1, :acceptable)])
     == ([0, 1], :torque_peak)
 }
+
+test "of two peaks with the same torque, the later spark gives the limit" {
+  expect ranking_of([(1, :acceptable), (2, :acceptable), (2, :knock)]) == ([0, 1], :torque_peak)
+  expect ranking_of([(2, :late_burn), (2, :knock)]) == ([], :late_burn)
+  expect ranking_of([(2, :late_burn), (2, :acceptable), (1, :acceptable)]) == ([1], :late_burn)
+}

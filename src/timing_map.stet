@@ -235,6 +235,7 @@ fn survey(setup: Setup, point: OperatingPoint) -> Survey {
 // The sweep accepts exactly the angles that the table's promises call acceptable.
 fn run_sweep(setup: Setup, point: OperatingPoint) -> List<Trial> {
   claim if succeeds { not result.is_empty() and sweep.is_in_order(result) }
+  claim if succeeds { sweep.is_too_early_with_cause(result) }
   claim if succeeds {
     every trial in result {
       if trial.is_acceptable() { is_sound(setup, point, trial) }
