@@ -24,6 +24,11 @@ pub spec fn Controller.can_use(self, advance: Degrees) -> Bool {
   advance.units % @angle_step_deg.units == 0 and @min_advance_deg <= advance <= @max_advance_deg
 }
 
+// One more step, in one direction or the other, would leave the range.
+pub spec fn Controller.is_at_end(self, advance: Advance) -> Bool {
+  advance - @angle_step_deg < @min_advance_deg or advance + @angle_step_deg > @max_advance_deg
+}
+
 // Every angle that the controller can use, from the latest spark to the earliest.
 pub fn Controller.candidates(self) -> List<Advance> {
   claim result.size > 0
@@ -35,6 +40,8 @@ pub fn Controller.candidates(self) -> List<Advance> {
   claim every at in 0..result.size {
     every later in 0..at { result[later] < result[at] }
   }
+
+  claim every at, advance in result { @is_at_end(advance) == (at == 0 or at == result.size - 1) }
 
   first = @min_advance_deg.units.ceil_div(@angle_step_deg.units)
   last = @max_advance_deg.units.floor_div(@angle_step_deg.units)

@@ -88,9 +88,42 @@ spec fn has_nothing_later(setup: Setup, point: OperatingPoint, latest: Advance) 
   }
 }
 
+// No candidate has more torque, whether it's acceptable or not, and each later one has less.
+spec fn is_peak(setup: Setup, point: OperatingPoint, peak: Trial) -> Bool {
+  every advance: Advance {
+    if setup.controller.can_use(advance) {
+      sweep.run_trial(setup.engine, point, advance) returns other
+        and other.torque_nm() <= peak.torque_nm()
+        and if advance < peak.advance { other.torque_nm() < peak.torque_nm() }
+    }
+  }
+}
+
+// The limit is what rules out the peak. If nothing does, the chosen angle is the peak.
+pub spec fn is_limited_by(
+  setup: Setup,
+  point: OperatingPoint,
+  chosen: Advance?,
+  limit: Limit,
+) -> Bool {
+  opaque
+  any advance: Advance {
+    setup.controller.can_use(advance)
+      and sweep.run_trial(setup.engine, point, advance) returns peak
+      and is_peak(setup, point, peak)
+      and match limit {
+        :knock => peak.verdict == :knock
+        :late_burn => peak.verdict == :late_burn
+        :range => chosen == advance and setup.controller.is_at_end(advance)
+        :torque_peak => chosen == advance and not setup.controller.is_at_end(advance)
+      }
+  }
+}
+
 // All that's promised of one cell, whatever its neighbors hold.
 spec fn Cell.is_right(self, setup: Setup) -> Bool {
   opaque
+  if not is_limited_by(setup, @point, @entry?.best.advance, @limit) { return false }
   entry = @entry else return every advance: Advance { not is_acceptable(setup, @point, advance) }
   is_sound(setup, @point, entry.final)
     and is_sound(setup, @point, entry.best)
@@ -206,6 +239,7 @@ type Survey { point: OperatingPoint, limit: Limit, choices: List<Trial> }
 
 spec fn Survey.is_right(self, setup: Setup) -> Bool {
   opaque
+  if not is_limited_by(setup, @point, @choices.last()?.advance, @limit) { return false }
   best = @choices.last()
     else return every advance: Advance { not is_acceptable(setup, @point, advance) }
   sweep.is_in_order(@choices)
@@ -229,7 +263,19 @@ fn survey(setup: Setup, point: OperatingPoint) -> Survey {
   choices = sweep.choices(trials)
   prove every choice in choices { is_sound(setup, point, choice) }
   prove every choice in choices { gains_from_advance(setup, point, choice) }
-  Survey { point, limit: sweep.limit(trials), choices }
+  limit = sweep.limit(trials)
+  prove every at, trial in trials {
+    if sweep.is_peak(trials, at) { is_peak(setup, point, trial) }
+  }
+
+  prove every at, trial in trials {
+    if sweep.is_peak(trials, at) and trial.is_acceptable() {
+      choices.last()?.advance == trial.advance
+    }
+  }
+
+  prove is_limited_by(setup, point, choices.last()?.advance, limit)
+  Survey { point, limit, choices }
 }
 
 // The sweep accepts exactly the angles that the table's promises call acceptable.
