@@ -18,6 +18,26 @@ pub type Ladder = List<Advance>
     every later in 0..at { it[later] < it[at] }
   }
 
+// A spark in this cell would be ahead of a neighbor's entry by more than their axis's jump.
+pub spec fn Smoothing.is_too_far_ahead(
+  self,
+  entries: Grid<Advance?>,
+  row: Int,
+  column: Int,
+  advance: Advance,
+) -> Bool {
+  opaque
+  any other_row, cells in entries {
+    any other_column, entry in cells {
+      entry is some(other) and match ((other_row - row).abs(), (other_column - column).abs()) {
+        (0, 1) => advance - other > @max_speed_jump_deg
+        (1, 0) => advance - other > @max_load_jump_deg
+        else => false
+      }
+    }
+  }
+}
+
 // Whether this cell's entry is too far ahead of a neighbor's.
 pub fn Smoothing.is_rough(self, entries: Grid<Advance?>, row: Size, column: Size) -> Bool {
   entry_at(entries, row, column) is some(advance) and not @allows(entries, row, column, advance)
@@ -31,6 +51,8 @@ fn Smoothing.allows(
   column: Size,
   advance: Advance,
 ) -> Bool {
+  claim result == not @is_too_far_ahead(entries, row, column, advance)
+
   is_within(advance, @max_speed_jump_deg, entry_at(entries, row, column - 1))
     and is_within(advance, @max_speed_jump_deg, entry_at(entries, row, column + 1))
     and is_within(advance, @max_load_jump_deg, entry_at(entries, row - 1, column))
@@ -54,6 +76,15 @@ pub fn Smoothing.apply(self, ladders: Grid<Ladder>) -> Grid<Advance?> {
   claim is_picked_from(result, ladders)
   claim @is_settled(result, ladders)
   claim @delays_least(result, ladders)
+  claim every row, cells in ladders {
+    every column, ladder in cells {
+      every advance: Advance {
+        if result[row][column] is some(entry) and (any next in ladder { entry < next <= advance }) {
+          @is_too_far_ahead(result, row, column, advance)
+        }
+      }
+    }
+  }
 
   var entries: Grid<Advance?> = ladders.map(cells => cells.map(ladder => ladder.last()))
   loop {

@@ -152,6 +152,37 @@ spec fn are_near(first: Cell, second: Cell, jump: Jump) -> Bool {
   (a - b <= jump or first.is_rough()) and (b - a <= jump or second.is_rough())
 }
 
+spec fn advances_of(cells: Grid<Cell>) -> Grid<Advance?> {
+  cells.map(row => row.map(cell => cell.advance()))
+}
+
+spec fn improves_on(
+  setup: Setup,
+  point: OperatingPoint,
+  advance: Advance,
+  entry: Advance?,
+) -> Bool {
+  opaque
+  is_acceptable(setup, point, advance)
+    and entry is some(chosen)
+    and sweep.run_trial(setup.engine, point, advance) returns better
+    and sweep.run_trial(setup.engine, point, chosen) returns final
+    and better.torque_nm() > final.torque_nm()
+}
+
+// Whatever smoothing does, the one excuse for giving up torque is a neighbor's entry.
+spec fn wastes_no_torque(setup: Setup, cells: Grid<Cell>) -> Bool {
+  every row in 0..cells.size {
+    every column, cell in cells[row] {
+      every advance: Advance {
+        if improves_on(setup, cell.point, advance, cell.advance()) {
+          setup.smoothing.is_too_far_ahead(advances_of(cells), row, column, advance)
+        }
+      }
+    }
+  }
+}
+
 pub fn build(setup: Setup) -> Grid<Cell> {
   claim if succeeds {
     result.size == setup.loads_kpa.size and every row, cells in result {
@@ -164,6 +195,7 @@ pub fn build(setup: Setup) -> Grid<Cell> {
   }
 
   claim if succeeds { is_smooth_or_flagged(setup, result) }
+  claim if succeeds { wastes_no_torque(setup, result) }
 
   surveys = survey_all(setup)
   advances = smooth(setup, surveys)
@@ -175,6 +207,7 @@ pub fn build(setup: Setup) -> Grid<Cell> {
     }
   }
 
+  prove identical(advances_of(cells), advances)
   cells
 }
 
@@ -192,6 +225,7 @@ spec fn is_surveyed(setup: Setup, load_kpa: F64, cells: [Survey]) -> Bool {
     cell.point.load_kpa == load_kpa
       and cell.point.speed_rpm == setup.speeds_rpm[column]
       and cell.is_right(setup)
+      and cell.misses_nothing(setup)
   }
 }
 
@@ -202,10 +236,24 @@ fn survey_row(setup: Setup, load_kpa: Positive) -> List<Survey> {
 }
 
 fn smooth(setup: Setup, surveys: Grid<Survey>) -> Grid<Advance?> {
+  proved require every cells in surveys {
+    every cell in cells { cell.misses_nothing(setup) }
+  }
+
   claim result.size == surveys.size
   claim every row, cells in surveys {
     result[row].size == cells.size and every column, cell in cells {
       cell.offers(result[row][column], setup.smoothing.is_rough(result, row, column))
+    }
+  }
+
+  claim every row, cells in surveys {
+    every column, cell in cells {
+      every advance: Advance {
+        if improves_on(setup, cell.point, advance, result[row][column]) {
+          setup.smoothing.is_too_far_ahead(result, row, column, advance)
+        }
+      }
     }
   }
 
@@ -250,6 +298,18 @@ spec fn Survey.is_right(self, setup: Setup) -> Bool {
     }
 }
 
+// On the way from a choice to any angle with more torque, there's another choice.
+spec fn Survey.misses_nothing(self, setup: Setup) -> Bool {
+  opaque
+  every choice in @choices {
+    every advance: Advance {
+      if improves_on(setup, @point, advance, choice.advance) {
+        any next in @choices { choice.advance < next.advance <= advance }
+      }
+    }
+  }
+}
+
 spec fn Survey.offers(self, entry: Advance?, is_rough: Bool) -> Bool {
   advance = entry else return @choices.is_empty()
   if is_rough { return @choices.first()?.advance == advance }
@@ -258,6 +318,7 @@ spec fn Survey.offers(self, entry: Advance?, is_rough: Bool) -> Bool {
 
 fn survey(setup: Setup, point: OperatingPoint) -> Survey {
   claim if succeeds { identical(result.point, point) and result.is_right(setup) }
+  claim if succeeds { result.misses_nothing(setup) }
 
   trials = run_sweep(setup, point)
   choices = sweep.choices(trials)
