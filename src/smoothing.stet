@@ -135,7 +135,7 @@ pub spec fn Smoothing.delays_least(self, entries: Grid<Advance?>, ladders: Grid<
   }
 }
 
-spec fn is_no_earlier(other: Grid<Advance?>, entries: Grid<Advance?>) -> Bool {
+pub spec fn is_no_earlier(other: Grid<Advance?>, entries: Grid<Advance?>) -> Bool {
   every row, cells in other {
     every column, entry in cells {
       if entry is some(advance) { is_within(advance, 0, entry_at(entries, row, column)) }

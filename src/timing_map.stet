@@ -162,7 +162,6 @@ spec fn improves_on(
   advance: Advance,
   entry: Advance?,
 ) -> Bool {
-  opaque
   is_acceptable(setup, point, advance)
     and entry is some(chosen)
     and sweep.run_trial(setup.engine, point, advance) returns better
@@ -183,6 +182,52 @@ spec fn wastes_no_torque(setup: Setup, cells: Grid<Cell>) -> Bool {
   }
 }
 
+// Smoothing may take an acceptable angle, unless a later one has as much torque.
+spec fn is_worth_using(setup: Setup, point: OperatingPoint, advance: Advance) -> Bool {
+  opaque
+  is_acceptable(setup, point, advance) and every later: Advance {
+    if later < advance and is_acceptable(setup, point, later) {
+      improves_on(setup, point, advance, later)
+    }
+  }
+}
+
+// A cell may hold this, if it's rough only for want of a later angle.
+spec fn may_hold(setup: Setup, point: OperatingPoint, entry: Advance?, is_rough: Bool) -> Bool {
+  opaque
+  advance = entry else return every advance: Advance { not is_acceptable(setup, point, advance) }
+  is_worth_using(setup, point, advance) and if is_rough { has_nothing_later(setup, point, advance) }
+}
+
+// These entries, at the same points as the cells, keep all of smoothing's rules.
+spec fn is_smoothed(setup: Setup, cells: Grid<Cell>, entries: Grid<Advance?>) -> Bool {
+  entries.size == cells.size and every row in 0..cells.size {
+    entries[row].size == cells[row].size and every column, cell in cells[row] {
+      entry = entries[row][column]
+      is_rough =
+        entry is some(advance) and setup.smoothing.is_too_far_ahead(entries, row, column, advance)
+      may_hold(setup, cell.point, entry, is_rough)
+    }
+  }
+}
+
+// Neighbors could excuse each other's delay, so the table is also compared with every other one.
+spec fn delays_least(setup: Setup, cells: Grid<Cell>) -> Bool {
+  is_smoothed(setup, cells, advances_of(cells)) and every other: Grid<Advance?> {
+    if is_smoothed(setup, cells, other) { is_no_earlier(other, cells) }
+  }
+}
+
+spec fn is_no_earlier(other: Grid<Advance?>, cells: Grid<Cell>) -> Bool {
+  every row, entries in other {
+    every column, entry in entries {
+      if entry is some(theirs) {
+        cells.get(row)?.get(column)?.advance() is some(ours) and theirs <= ours
+      }
+    }
+  }
+}
+
 pub fn build(setup: Setup) -> Grid<Cell> {
   claim if succeeds {
     result.size == setup.loads_kpa.size and every row, cells in result {
@@ -196,6 +241,7 @@ pub fn build(setup: Setup) -> Grid<Cell> {
 
   claim if succeeds { is_smooth_or_flagged(setup, result) }
   claim if succeeds { wastes_no_torque(setup, result) }
+  claim if succeeds { delays_least(setup, result) }
 
   surveys = survey_all(setup)
   advances = smooth(setup, surveys)
@@ -205,6 +251,12 @@ pub fn build(setup: Setup) -> Grid<Cell> {
       cell.advance() == advances[row][column]
         and cell.is_rough() == setup.smoothing.is_rough(advances, row, column)
     }
+  }
+
+  prove every entries: Grid<Advance?> {
+    is_smoothed(setup, cells, entries) == is_offered(setup, surveys, entries)
+  } by {
+    smoothed_is_offered(setup, surveys, cells, entries)
   }
 
   prove identical(advances_of(cells), advances)
@@ -226,6 +278,7 @@ spec fn is_surveyed(setup: Setup, load_kpa: F64, cells: [Survey]) -> Bool {
       and cell.point.speed_rpm == setup.speeds_rpm[column]
       and cell.is_right(setup)
       and cell.misses_nothing(setup)
+      and cell.offers_what_it_may(setup)
   }
 }
 
@@ -235,18 +288,20 @@ fn survey_row(setup: Setup, load_kpa: Positive) -> List<Survey> {
   parallel.map(setup.speeds_rpm, speed_rpm => survey(setup, OperatingPoint { speed_rpm, load_kpa }))
 }
 
+spec fn is_offered(setup: Setup, surveys: Grid<Survey>, entries: Grid<Advance?>) -> Bool {
+  entries.size == surveys.size and every row, cells in surveys {
+    entries[row].size == cells.size and every column, cell in cells {
+      cell.offers(entries[row][column], setup.smoothing.is_rough(entries, row, column))
+    }
+  }
+}
+
 fn smooth(setup: Setup, surveys: Grid<Survey>) -> Grid<Advance?> {
   proved require every cells in surveys {
     every cell in cells { cell.misses_nothing(setup) }
   }
 
-  claim result.size == surveys.size
-  claim every row, cells in surveys {
-    result[row].size == cells.size and every column, cell in cells {
-      cell.offers(result[row][column], setup.smoothing.is_rough(result, row, column))
-    }
-  }
-
+  claim is_offered(setup, surveys, result)
   claim every row, cells in surveys {
     every column, cell in cells {
       every advance: Advance {
@@ -257,7 +312,20 @@ fn smooth(setup: Setup, surveys: Grid<Survey>) -> Grid<Advance?> {
     }
   }
 
-  setup.smoothing.apply(surveys.map(row => row.map(cell => cell.ladder())))
+  claim every other: Grid<Advance?> {
+    if is_offered(setup, surveys, other) { smoothing.is_no_earlier(other, result) }
+  }
+
+  ladders: Grid<Ladder> = surveys.map(row => row.map(cell => cell.ladder()))
+  prove every other: Grid<Advance?> {
+    if is_offered(setup, surveys, other) { smoothing.is_picked_from(other, ladders) }
+  }
+
+  prove every other: Grid<Advance?> {
+    if is_offered(setup, surveys, other) { setup.smoothing.is_settled(other, ladders) }
+  }
+
+  setup.smoothing.apply(ladders)
 }
 
 fn finish_row(setup: Setup, surveys: [Survey], advances: Grid<Advance?>, row: Size) -> List<Cell> {
@@ -316,14 +384,25 @@ spec fn Survey.offers(self, entry: Advance?, is_rough: Bool) -> Bool {
   any choice in @choices { choice.advance == advance }
 }
 
+spec fn Survey.offers_what_it_may(self, setup: Setup) -> Bool {
+  opaque
+  every entry: Advance? {
+    every is_rough: Bool {
+      @offers(entry, is_rough) == may_hold(setup, @point, entry, is_rough)
+    }
+  }
+}
+
 fn survey(setup: Setup, point: OperatingPoint) -> Survey {
   claim if succeeds { identical(result.point, point) and result.is_right(setup) }
   claim if succeeds { result.misses_nothing(setup) }
+  claim if succeeds { result.offers_what_it_may(setup) }
 
   trials = run_sweep(setup, point)
   choices = sweep.choices(trials)
   prove every choice in choices { is_sound(setup, point, choice) }
   prove every choice in choices { gains_from_advance(setup, point, choice) }
+  prove every choice in choices { is_worth_using(setup, point, choice.advance) }
   limit = sweep.limit(trials)
   prove every at, trial in trials {
     if sweep.is_peak(trials, at) { is_peak(setup, point, trial) }
@@ -336,7 +415,10 @@ fn survey(setup: Setup, point: OperatingPoint) -> Survey {
   }
 
   prove is_limited_by(setup, point, choices.last()?.advance, limit)
-  Survey { point, limit, choices }
+  found = Survey { point, limit, choices }
+  prove found.is_right(setup)
+  proof offers_are_complete(setup, found)
+  found
 }
 
 // The sweep accepts exactly the angles that the table's promises call acceptable.
@@ -384,4 +466,52 @@ fn Survey.finish(self, setup: Setup, smoothed: Advance?, is_rough: Bool) -> Cell
 
   best = @choices.last() else panic("a cell with an entry has a choice")
   Cell { point: @point, limit: @limit, entry: Entry { final, best, is_rough } }
+}
+
+proof fn offers_are_complete(setup: Setup, found: Survey) {
+  require found.is_right(setup)
+  require every choice in found.choices { is_worth_using(setup, found.point, choice.advance) }
+  require every advance: Advance {
+    if is_acceptable(setup, found.point, advance) {
+      any choice in found.choices {
+        choice.advance <= advance and not improves_on(setup, found.point, advance, choice.advance)
+      }
+    }
+  }
+
+  claim found.misses_nothing(setup)
+  claim found.offers_what_it_may(setup)
+
+  prove every advance: Advance {
+    if is_worth_using(setup, found.point, advance) {
+      any choice in found.choices { choice.advance == advance }
+    }
+  }
+}
+
+proof fn smoothed_is_offered(
+  setup: Setup,
+  surveys: Grid<Survey>,
+  cells: Grid<Cell>,
+  entries: Grid<Advance?>,
+) {
+  require cells.size == surveys.size and every row in 0..cells.size {
+    cells[row].size == surveys[row].size and every column, cell in cells[row] {
+      identical(cell.point, surveys[row][column].point)
+        and surveys[row][column].offers_what_it_may(setup)
+    }
+  }
+
+  claim is_smoothed(setup, cells, entries) == is_offered(setup, surveys, entries)
+
+  prove every row in 0..min(cells.size, entries.size) {
+    every column in 0..min(cells[row].size, entries[row].size) {
+      entry = entries[row][column]
+      is_rough =
+        entry is some(advance) and setup.smoothing.is_too_far_ahead(entries, row, column, advance)
+      is_rough == setup.smoothing.is_rough(entries, row, column)
+        and may_hold(setup, cells[row][column].point, entry, is_rough)
+          == surveys[row][column].offers(entry, is_rough)
+    }
+  }
 }
