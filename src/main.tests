@@ -73,7 +73,7 @@ test "the bare table can't flag a rough cell, but still warns of it" with scenar
 test "a complete table has no warning" with scenarios {
   with_setup(Setup { ..small_setup, speeds_rpm: [6000.0], loads_kpa: [30.0] }, () => {
     ran = run_command("build engine.json")
-    expect ran.stdout.contains("30  39 R\n")
+    expect ran.stdout.ends_with("30  39 R\n\nR  at the end of the controller's range\n")
     expect ran.exit_code == 0 and ran.stderr == ""
   })
 }
@@ -82,7 +82,12 @@ test "a burn that never finishes in time is marked, though it doesn't knock" wit
   var setup = Setup { ..small_setup, speeds_rpm: [6000.0], loads_kpa: [30.0] }
   setup.engine.burn.duration_deg = 200.0
   with_setup(setup, () => {
-    expect run_command("build engine.json").stdout.contains("30  none B\n")
+    ran = run_command("build engine.json")
+    expect ran.stdout.contains("30  none B\n")
+    expect ran.stdout.contains("\nB     the angle with the most torque is still burning")
+    expect ran.exit_code == 1
+    expect run_command("build engine.json --format cells").stdout.lines()[1..]
+      == ["6000,30,marked,late_burn,,,,,late_burn,,,,"]
   })
 }
 
@@ -235,6 +240,7 @@ test "a spark may pass the torque peak so that the burn ends in time" with scena
   with_setup(setup, () => {
     expect run_command("build engine.json --format csv")
       == CommandResult { exit_code: 0, stdout: "kPa/rpm,1000,3000,4000\n40,48,72,84\n" }
+    expect run_command("build engine.json").stdout.contains("40  48 T  72 T  84 B\n")
   })
 }
 

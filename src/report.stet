@@ -20,6 +20,18 @@ table Reason  | letter: Str | meaning: Str {
   smoothing   | "S"         | "delayed by smoothing"
 }
 
+// What each letter tells the reader about the cell's final entry.
+spec fn is_true_letter(setup: Setup, cell: Cell, letter: u8?) -> Bool {
+  if cell.gives_up_torque(setup) { return letter == 'S' }
+  match letter {
+    some('T') => timing_map.is_limited_by(setup, cell.point, cell.advance(), :torque_peak)
+    some('K') => timing_map.is_limited_by(setup, cell.point, cell.advance(), :knock)
+    some('B') => timing_map.is_limited_by(setup, cell.point, cell.advance(), :late_burn)
+    some('R') => timing_map.is_limited_by(setup, cell.point, cell.advance(), :range)
+    else => false
+  }
+}
+
 fn reason_for(cell: Cell) -> Reason {
   if cell.entry is some(entry) and entry.is_delayed() { return :smoothing }
   match cell.limit {
@@ -59,12 +71,33 @@ fn grid_rows(setup: Setup, cells: Grid<Cell>, show: fn(Cell) -> Text) -> Grid<Te
   rows
 }
 
-pub fn table_text(setup: Setup, cells: Grid<Cell>) -> Text {
-  rows = grid_rows(setup, cells, cell => {
-    flag = if cell.is_rough() { "!" } else { "" }
-    "{flag}{entry_text(setup, cell)} {reason_for(cell).letter}"
-  })
+spec fn has_true_signs(setup: Setup, cell: Cell, text: [u8]) -> Bool {
+  opaque
+  is_true_letter(setup, cell, text.last()) and if cell.is_rough() { text.first() == '!' }
+}
 
+fn cell_text(setup: Setup, cell: Cell) -> Text {
+  claim if cell.is_right(setup) { has_true_signs(setup, cell, result.bytes) }
+
+  flag = if cell.is_rough() { "!" } else { "" }
+  "{flag}{entry_text(setup, cell)} {reason_for(cell).letter}"
+}
+
+fn text_rows(setup: Setup, cells: Grid<Cell>) -> Grid<Text> {
+  proved require timing_map.has_right_cells(setup, cells)
+  claim result.size == cells.size + 1 and every row in 0..cells.size {
+    result[row + 1].size == cells[row].size + 1 and every column, cell in cells[row] {
+      has_true_signs(setup, cell, result[row + 1][column + 1].bytes)
+    }
+  }
+
+  grid_rows(setup, cells, cell => cell_text(setup, cell))
+}
+
+pub fn table_text(setup: Setup, cells: Grid<Cell>) -> Text {
+  proved require timing_map.has_right_cells(setup, cells)
+
+  rows = text_rows(setup, cells)
   grid = unicode.format_table(rows, List.filled(setup.speeds_rpm.size + 1, unicode.Align.right))
   "Spark advance, in degrees before top dead center\n\n{grid}\n{legend(cells)}"
 }
@@ -107,6 +140,11 @@ fn cell_fields(setup: Setup, cell: Cell) -> List<Text> {
   claim (result[2] == "marked") == (cell.entry is none)
   claim (result[2] == "rough") == cell.is_rough()
   claim (result[2] == "ok") == cell.is_ready()
+  claim if cell.is_right(setup) {
+    any reason: Reason {
+      result[3] == reason.name and is_true_letter(setup, cell, reason.letter.bytes.first())
+    }
+  }
 
   status = if cell.entry is none { "marked" } else if cell.is_rough() { "rough" } else { "ok" }
   blanks = List.filled(trial_columns.size, Text(""))

@@ -121,7 +121,7 @@ pub spec fn is_limited_by(
 }
 
 // All that's promised of one cell, whatever its neighbors hold.
-spec fn Cell.is_right(self, setup: Setup) -> Bool {
+pub spec fn Cell.is_right(self, setup: Setup) -> Bool {
   opaque
   if not is_limited_by(setup, @point, @entry?.best.advance, @limit) { return false }
   entry = @entry else return every advance: Advance { not is_acceptable(setup, @point, advance) }
@@ -129,8 +129,20 @@ spec fn Cell.is_right(self, setup: Setup) -> Bool {
     and is_sound(setup, @point, entry.best)
     and has_most_torque(setup, @point, entry.best)
     and gains_from_advance(setup, @point, entry.final)
+    and gains_from_advance(setup, @point, entry.best)
+    and entry.is_delayed() == @gives_up_torque(setup)
     and entry.final.advance <= entry.best.advance
     and if entry.is_rough { has_nothing_later(setup, @point, entry.final.advance) }
+}
+
+pub spec fn has_right_cells(setup: Setup, rows: Grid<Cell>) -> Bool {
+  rows.size == setup.loads_kpa.size and every row, cells in rows {
+    cells.size == setup.speeds_rpm.size and every column, cell in cells {
+      cell.point.load_kpa == setup.loads_kpa[row]
+        and cell.point.speed_rpm == setup.speeds_rpm[column]
+        and cell.is_right(setup)
+    }
+  }
 }
 
 spec fn is_smooth_or_flagged(setup: Setup, cells: Grid<Cell>) -> Bool {
@@ -156,6 +168,7 @@ spec fn advances_of(cells: Grid<Cell>) -> Grid<Advance?> {
   cells.map(row => row.map(cell => cell.advance()))
 }
 
+// The angle is acceptable, and has more torque than the entry.
 spec fn improves_on(
   setup: Setup,
   point: OperatingPoint,
@@ -167,6 +180,10 @@ spec fn improves_on(
     and sweep.run_trial(setup.engine, point, advance) returns better
     and sweep.run_trial(setup.engine, point, chosen) returns final
     and better.torque_nm() > final.torque_nm()
+}
+
+pub spec fn Cell.gives_up_torque(self, setup: Setup) -> Bool {
+  any advance: Advance { improves_on(setup, @point, advance, @advance()) }
 }
 
 // Whatever smoothing does, the one excuse for giving up torque is a neighbor's entry.
@@ -229,16 +246,7 @@ spec fn is_no_earlier(other: Grid<Advance?>, cells: Grid<Cell>) -> Bool {
 }
 
 pub fn build(setup: Setup) -> Grid<Cell> {
-  claim if succeeds {
-    result.size == setup.loads_kpa.size and every row, cells in result {
-      cells.size == setup.speeds_rpm.size and every column, cell in cells {
-        cell.point.load_kpa == setup.loads_kpa[row]
-          and cell.point.speed_rpm == setup.speeds_rpm[column]
-          and cell.is_right(setup)
-      }
-    }
-  }
-
+  claim if succeeds { has_right_cells(setup, result) }
   claim if succeeds { is_smooth_or_flagged(setup, result) }
   claim if succeeds { wastes_no_torque(setup, result) }
   claim if succeeds { delays_least(setup, result) }
@@ -332,6 +340,7 @@ fn finish_row(setup: Setup, surveys: [Survey], advances: Grid<Advance?>, row: Si
   proved require row < advances.size and advances[row].size == surveys.size
   proved require every column, cell in surveys {
     cell.is_right(setup)
+      and cell.misses_nothing(setup)
       and cell.offers(advances[row][column], setup.smoothing.is_rough(advances, row, column))
   }
 
@@ -450,7 +459,7 @@ fn run_sweep(setup: Setup, point: OperatingPoint) -> List<Trial> {
 fn Survey.ladder(self) -> Ladder { @choices.map(choice => choice.advance) }
 
 fn Survey.finish(self, setup: Setup, smoothed: Advance?, is_rough: Bool) -> Cell {
-  proved require @is_right(setup)
+  proved require @is_right(setup) and @misses_nothing(setup)
   proved require @offers(smoothed, is_rough)
   claim if succeeds { identical(result.point, @point) and result.is_right(setup) }
   claim if succeeds {
@@ -465,6 +474,12 @@ fn Survey.finish(self, setup: Setup, smoothed: Advance?, is_rough: Bool) -> Cell
   if not final.is_acceptable() { panic("a final entry failed its second simulation") }
 
   best = @choices.last() else panic("a cell with an entry has a choice")
+  prove if advance < best.advance { improves_on(setup, @point, best.advance, advance) }
+  prove if advance == best.advance { final.torque_nm() == best.torque_nm() }
+  prove every other: Advance {
+    if improves_on(setup, @point, other, advance) { advance < best.advance }
+  }
+
   Cell { point: @point, limit: @limit, entry: Entry { final, best, is_rough } }
 }
 
