@@ -245,7 +245,21 @@ spec fn is_no_earlier(other: Grid<Advance?>, cells: Grid<Cell>) -> Bool {
   }
 }
 
+spec fn can_simulate(setup: Setup, point: OperatingPoint) -> Bool {
+  every advance: Advance {
+    if setup.controller.can_use(advance) { sweep.run_trial(setup.engine, point, advance) returns _ }
+  }
+}
+
+spec fn can_simulate_row(setup: Setup, load_kpa: Positive) -> Bool {
+  opaque
+  every speed_rpm in setup.speeds_rpm {
+    can_simulate(setup, OperatingPoint { speed_rpm, load_kpa })
+  }
+}
+
 pub fn build(setup: Setup) -> Grid<Cell> {
+  claim succeeds == every load_kpa in setup.loads_kpa { can_simulate_row(setup, load_kpa) }
   claim if succeeds { has_right_cells(setup, result) }
   claim if succeeds { is_smooth_or_flagged(setup, result) }
   claim if succeeds { wastes_no_torque(setup, result) }
@@ -272,6 +286,7 @@ pub fn build(setup: Setup) -> Grid<Cell> {
 }
 
 fn survey_all(setup: Setup) -> Grid<Survey> {
+  claim succeeds == every load_kpa in setup.loads_kpa { can_simulate_row(setup, load_kpa) }
   claim if succeeds {
     result.size == setup.loads_kpa.size
       and every row, cells in result { is_surveyed(setup, setup.loads_kpa[row], cells) }
@@ -291,6 +306,7 @@ spec fn is_surveyed(setup: Setup, load_kpa: F64, cells: [Survey]) -> Bool {
 }
 
 fn survey_row(setup: Setup, load_kpa: Positive) -> List<Survey> {
+  claim succeeds == can_simulate_row(setup, load_kpa)
   claim if succeeds { is_surveyed(setup, load_kpa, result) }
 
   parallel.map(setup.speeds_rpm, speed_rpm => survey(setup, OperatingPoint { speed_rpm, load_kpa }))
@@ -344,6 +360,7 @@ fn finish_row(setup: Setup, surveys: [Survey], advances: Grid<Advance?>, row: Si
       and cell.offers(advances[row][column], setup.smoothing.is_rough(advances, row, column))
   }
 
+  claim succeeds
   claim if succeeds {
     result.size == surveys.size and every column, cell in result {
       identical(cell.point, surveys[column].point)
@@ -403,6 +420,7 @@ spec fn Survey.offers_what_it_may(self, setup: Setup) -> Bool {
 }
 
 fn survey(setup: Setup, point: OperatingPoint) -> Survey {
+  claim succeeds == can_simulate(setup, point)
   claim if succeeds { identical(result.point, point) and result.is_right(setup) }
   claim if succeeds { result.misses_nothing(setup) }
   claim if succeeds { result.offers_what_it_may(setup) }
@@ -432,6 +450,7 @@ fn survey(setup: Setup, point: OperatingPoint) -> Survey {
 
 // The sweep accepts exactly the angles that the table's promises call acceptable.
 fn run_sweep(setup: Setup, point: OperatingPoint) -> List<Trial> {
+  claim succeeds == can_simulate(setup, point)
   claim if succeeds { not result.is_empty() and sweep.is_in_order(result) }
   claim if succeeds { sweep.is_too_early_with_cause(result) }
   claim if succeeds {
@@ -461,6 +480,7 @@ fn Survey.ladder(self) -> Ladder { @choices.map(choice => choice.advance) }
 fn Survey.finish(self, setup: Setup, smoothed: Advance?, is_rough: Bool) -> Cell {
   proved require @is_right(setup) and @misses_nothing(setup)
   proved require @offers(smoothed, is_rough)
+  claim succeeds
   claim if succeeds { identical(result.point, @point) and result.is_right(setup) }
   claim if succeeds {
     result.advance() == smoothed and result.is_rough() == (is_rough and smoothed is not none)
