@@ -1,0 +1,50 @@
+// Ties what the surveys offer to the terms of the table's claims.
+part of timing_map
+
+proof fn offers_are_complete(setup: Setup, found: Survey) {
+  require found.is_right(setup)
+  require every choice in found.choices { is_worth_using(setup, found.point, choice.advance) }
+  require every advance: Advance {
+    if is_acceptable(setup, found.point, advance) {
+      any choice in found.choices {
+        choice.advance <= advance and not improves_on(setup, found.point, advance, choice.advance)
+      }
+    }
+  }
+
+  claim found.misses_nothing(setup)
+  claim found.offers_what_it_may(setup)
+
+  prove every advance: Advance {
+    if is_worth_using(setup, found.point, advance) {
+      any choice in found.choices { choice.advance == advance }
+    }
+  }
+}
+
+proof fn smoothed_is_offered(
+  setup: Setup,
+  surveys: Grid<Survey>,
+  cells: Grid<Cell>,
+  entries: Grid<Advance?>,
+) {
+  require cells.size == surveys.size and every row in 0..cells.size {
+    cells[row].size == surveys[row].size and every column, cell in cells[row] {
+      identical(cell.point, surveys[row][column].point)
+        and surveys[row][column].offers_what_it_may(setup)
+    }
+  }
+
+  claim is_smoothed(setup, cells, entries) == is_offered(setup, surveys, entries)
+
+  prove every row in 0..min(cells.size, entries.size) {
+    every column in 0..min(cells[row].size, entries[row].size) {
+      entry = entries[row][column]
+      is_rough =
+        entry is some(advance) and setup.smoothing.is_too_far_ahead(entries, row, column, advance)
+      is_rough == setup.smoothing.is_rough(entries, row, column)
+        and may_hold(setup, cells[row][column].point, entry, is_rough)
+          == surveys[row][column].offers(entry, is_rough)
+    }
+  }
+}

@@ -1,0 +1,236 @@
+// The terms in which a built table's claims are stated. They speak of the setup and of single
+// simulations, and never of how the table was worked out.
+part of timing_map
+
+// The cell needs nobody's attention.
+pub spec fn Cell.is_ready(self) -> Bool { @entry is some(entry) and not entry.is_rough }
+
+pub spec fn is_ready(cells: Grid<Cell>) -> Bool {
+  every row in cells {
+    every cell in row { cell.is_ready() }
+  }
+}
+
+spec fn is_acceptable(setup: Setup, point: OperatingPoint, advance: Advance) -> Bool {
+  setup.controller.can_use(advance)
+    and sweep.run_trial(setup.engine, point, advance) returns trial
+    and trial.is_acceptable()
+    and beats_later_knock(setup, point, trial)
+}
+
+// Each later candidate that breaks the knock margin has less torque.
+spec fn beats_later_knock(setup: Setup, point: OperatingPoint, trial: Trial) -> Bool {
+  every advance: Advance {
+    if advance < trial.advance
+        and setup.controller.can_use(advance)
+        and sweep.run_trial(setup.engine, point, advance) returns later
+        and later.verdict == :knock {
+      later.torque_nm() < trial.torque_nm()
+    }
+  }
+}
+
+// Advance that gains no torque only strains the engine. Whatever counts as acceptable, the one
+// excuse for it is that the later spark wouldn't finish burning.
+spec fn gains_from_advance(setup: Setup, point: OperatingPoint, trial: Trial) -> Bool {
+  every advance: Advance {
+    if advance < trial.advance
+        and setup.controller.can_use(advance)
+        and sweep.run_trial(setup.engine, point, advance) returns later
+        and later.outcome.burns_in_time {
+      later.torque_nm() < trial.torque_nm()
+    }
+  }
+}
+
+// The trial is what a simulation of an acceptable angle gives at this point.
+spec fn is_sound(setup: Setup, point: OperatingPoint, trial: Trial) -> Bool {
+  is_acceptable(setup, point, trial.advance)
+    and sweep.run_trial(setup.engine, point, trial.advance) returns again
+    and identical(again, trial)
+}
+
+spec fn has_most_torque(setup: Setup, point: OperatingPoint, best: Trial) -> Bool {
+  every advance: Advance {
+    if is_acceptable(setup, point, advance)
+        and sweep.run_trial(setup.engine, point, advance) returns other {
+      other.torque_nm() <= best.torque_nm()
+    }
+  }
+}
+
+spec fn has_nothing_later(setup: Setup, point: OperatingPoint, latest: Advance) -> Bool {
+  every advance: Advance {
+    if is_acceptable(setup, point, advance) { advance >= latest }
+  }
+}
+
+// No candidate has more torque, whether it's acceptable or not, and each later one has less.
+spec fn is_peak(setup: Setup, point: OperatingPoint, peak: Trial) -> Bool {
+  every advance: Advance {
+    if setup.controller.can_use(advance) {
+      sweep.run_trial(setup.engine, point, advance) returns other
+        and other.torque_nm() <= peak.torque_nm()
+        and if advance < peak.advance { other.torque_nm() < peak.torque_nm() }
+    }
+  }
+}
+
+// The limit is what rules out the peak. If nothing does, the chosen angle is the peak.
+pub spec fn is_limited_by(
+  setup: Setup,
+  point: OperatingPoint,
+  chosen: Advance?,
+  limit: Limit,
+) -> Bool {
+  opaque
+  any advance: Advance {
+    setup.controller.can_use(advance)
+      and sweep.run_trial(setup.engine, point, advance) returns peak
+      and is_peak(setup, point, peak)
+      and match limit {
+        :knock => peak.verdict == :knock
+        :late_burn => peak.verdict == :late_burn
+        :range => chosen == advance and setup.controller.is_at_end(advance)
+        :torque_peak => chosen == advance and not setup.controller.is_at_end(advance)
+      }
+  }
+}
+
+// All that's promised of one cell, whatever its neighbors hold.
+pub spec fn Cell.is_right(self, setup: Setup) -> Bool {
+  opaque
+  if not is_limited_by(setup, @point, @entry?.best.advance, @limit) { return false }
+  entry = @entry else return every advance: Advance { not is_acceptable(setup, @point, advance) }
+  is_sound(setup, @point, entry.final)
+    and is_sound(setup, @point, entry.best)
+    and has_most_torque(setup, @point, entry.best)
+    and gains_from_advance(setup, @point, entry.final)
+    and gains_from_advance(setup, @point, entry.best)
+    and entry.is_delayed() == @gives_up_torque(setup)
+    and entry.final.advance <= entry.best.advance
+    and if entry.is_rough { has_nothing_later(setup, @point, entry.final.advance) }
+}
+
+pub spec fn has_right_cells(setup: Setup, rows: Grid<Cell>) -> Bool {
+  rows.size == setup.loads_kpa.size and every row, cells in rows {
+    cells.size == setup.speeds_rpm.size and every column, cell in cells {
+      cell.point.load_kpa == setup.loads_kpa[row]
+        and cell.point.speed_rpm == setup.speeds_rpm[column]
+        and cell.is_right(setup)
+    }
+  }
+}
+
+spec fn is_smooth_or_flagged(setup: Setup, cells: Grid<Cell>) -> Bool {
+  every row in 0..cells.size {
+    every column, cell in cells[row] {
+      (if column > 0 {
+        are_near(cell, cells[row][column - 1], setup.smoothing.max_speed_jump_deg)
+      })
+        and (if row > 0 and column < cells[row - 1].size {
+          are_near(cell, cells[row - 1][column], setup.smoothing.max_load_jump_deg)
+        })
+    }
+  }
+}
+
+// The two entries are within a jump of each other, or else the earlier spark is flagged.
+spec fn are_near(first: Cell, second: Cell, jump: Jump) -> Bool {
+  (some(a), some(b)) = (first.advance(), second.advance()) else return true
+  (a - b <= jump or first.is_rough()) and (b - a <= jump or second.is_rough())
+}
+
+spec fn advances_of(cells: Grid<Cell>) -> Grid<Advance?> {
+  cells.map(row => row.map(cell => cell.advance()))
+}
+
+// The angle is acceptable, and has more torque than the entry.
+spec fn improves_on(
+  setup: Setup,
+  point: OperatingPoint,
+  advance: Advance,
+  entry: Advance?,
+) -> Bool {
+  is_acceptable(setup, point, advance)
+    and entry is some(chosen)
+    and sweep.run_trial(setup.engine, point, advance) returns better
+    and sweep.run_trial(setup.engine, point, chosen) returns final
+    and better.torque_nm() > final.torque_nm()
+}
+
+pub spec fn Cell.gives_up_torque(self, setup: Setup) -> Bool {
+  any advance: Advance { improves_on(setup, @point, advance, @advance()) }
+}
+
+// Whatever smoothing does, the one excuse for giving up torque is a neighbor's entry.
+spec fn wastes_no_torque(setup: Setup, cells: Grid<Cell>) -> Bool {
+  every row in 0..cells.size {
+    every column, cell in cells[row] {
+      every advance: Advance {
+        if improves_on(setup, cell.point, advance, cell.advance()) {
+          setup.smoothing.is_too_far_ahead(advances_of(cells), row, column, advance)
+        }
+      }
+    }
+  }
+}
+
+// Smoothing may take an acceptable angle, unless a later one has as much torque.
+spec fn is_worth_using(setup: Setup, point: OperatingPoint, advance: Advance) -> Bool {
+  opaque
+  is_acceptable(setup, point, advance) and every later: Advance {
+    if later < advance and is_acceptable(setup, point, later) {
+      improves_on(setup, point, advance, later)
+    }
+  }
+}
+
+// A cell may hold this, if it's rough only for want of a later angle.
+spec fn may_hold(setup: Setup, point: OperatingPoint, entry: Advance?, is_rough: Bool) -> Bool {
+  opaque
+  advance = entry else return every advance: Advance { not is_acceptable(setup, point, advance) }
+  is_worth_using(setup, point, advance) and if is_rough { has_nothing_later(setup, point, advance) }
+}
+
+// These entries, at the same points as the cells, keep all of smoothing's rules.
+spec fn is_smoothed(setup: Setup, cells: Grid<Cell>, entries: Grid<Advance?>) -> Bool {
+  entries.size == cells.size and every row in 0..cells.size {
+    entries[row].size == cells[row].size and every column, cell in cells[row] {
+      entry = entries[row][column]
+      is_rough =
+        entry is some(advance) and setup.smoothing.is_too_far_ahead(entries, row, column, advance)
+      may_hold(setup, cell.point, entry, is_rough)
+    }
+  }
+}
+
+// Neighbors could excuse each other's delay, so the table is also compared with every other one.
+spec fn delays_least(setup: Setup, cells: Grid<Cell>) -> Bool {
+  is_smoothed(setup, cells, advances_of(cells)) and every other: Grid<Advance?> {
+    if is_smoothed(setup, cells, other) { is_no_earlier(other, cells) }
+  }
+}
+
+spec fn is_no_earlier(other: Grid<Advance?>, cells: Grid<Cell>) -> Bool {
+  every row, entries in other {
+    every column, entry in entries {
+      if entry is some(theirs) {
+        cells.get(row)?.get(column)?.advance() is some(ours) and theirs <= ours
+      }
+    }
+  }
+}
+
+spec fn can_simulate(setup: Setup, point: OperatingPoint) -> Bool {
+  every advance: Advance {
+    if setup.controller.can_use(advance) { sweep.run_trial(setup.engine, point, advance) returns _ }
+  }
+}
+
+spec fn can_simulate_row(setup: Setup, load_kpa: Positive) -> Bool {
+  opaque
+  every speed_rpm in setup.speeds_rpm {
+    can_simulate(setup, OperatingPoint { speed_rpm, load_kpa })
+  }
+}
