@@ -1,7 +1,8 @@
+import json
 import math { pi }
 import ./burn { Curve, Points, Wiebe }
 import ./cycle_model { modeled_outcome }
-import ./samples { full_load, is_close, sample_engine }
+import ./samples { full_load, is_close, number_spans, sample_engine }
 
 fn states_of(engine: Engine, point: OperatingPoint, advance_deg: F64) -> List<State> {
   var states = List<State>()
@@ -172,8 +173,22 @@ fn compare_with_model(dials: [Dial; 13], points: Points? = none) {
     load_kpa: between(20.0, 300.0, dials[11]),
   }
 
-  advance_deg = between(-20.0, 60.0, dials[12])
+  expect_agreement(engine, point, between(-20.0, 60.0, dials[12]))
+}
 
+// Most constants have no dial, so the code could ignore the user's value for one and still agree.
+test "the model agrees when any one constant is changed" {
+  source = json.encode(sample_engine)
+  spans = number_spans(source)
+  expect spans.size == 33
+  for (start, end) in spans {
+    value = source[start..end].to_float() else panic("it's a number")
+    engine = json.decode<Engine>("{source[..start]}{value * 0.85}{source[end..]}")
+    expect_agreement(engine, OperatingPoint { speed_rpm: 1000.0, load_kpa: 60.0 }, 15.0)
+  }
+}
+
+fn expect_agreement(engine: Engine, point: OperatingPoint, advance_deg: F64) {
   actual = simulate(engine, point, advance_deg)
   modeled = modeled_outcome(engine, point, advance_deg)
   expect is_close(actual.knock_integral, modeled.knock_integral, 0.001)

@@ -105,3 +105,16 @@ pub const full_load = OperatingPoint { speed_rpm: 2000.0, load_kpa: 100.0 }
 pub fn is_close(actual: F64, expected: F64, tolerance: F64 = 1e-9) -> Bool {
   (actual - expected).abs() <= tolerance * expected.abs()
 }
+
+const number_bytes = ascii_set("0123456789.-e")
+
+// Where each field's number starts and ends, in JSON that has no spaces.
+pub fn number_spans(source: Str) -> List<(Int, Int)> {
+  var spans = List<(Int, Int)>()
+  for at, byte in source.bytes {
+    if byte != ':' or source[at + 1] is not ('0'..='9' | '-') { continue }
+    spans.push((at + 1, source.bytes.skip(at + 1, number_bytes)))
+  }
+
+  spans
+}

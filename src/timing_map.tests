@@ -1,6 +1,6 @@
 import json
 import ./cycle_model { modeled_outcome }
-import ./samples { rough_setup, small_setup, wide_setup }
+import ./samples { number_spans, rough_setup, small_setup, wide_setup }
 import ./setup { parse }
 
 test "each cell's best choice, or its mark, is what the independent model finds" {
@@ -51,11 +51,9 @@ test "an extreme constant is refused, overflows or gives finite numbers" {
   if each(false, true) { tiny.engine.burn.curve = :points([0.0, 0.0, 0.3, 1.0, 1.0]) }
   source = json.encode(tiny)
   var entries = 0
-  for at, byte in source.bytes {
-    if byte != ':' or source[at + 1] is not ('0'..='9' | '-') { continue }
-    end = source.bytes.skip(at + 1, number_bytes)
+  for (start, end) in number_spans(source) {
     for extreme in ["0", "1", "5e-324", "1e-20", "1.0000000000000002", "1e20", "1e308", "-1e308"] {
-      changed = parse("{source[..at]}:{extreme}{source[end..]}") catch _ { continue }
+      changed = parse("{source[..start]}{extreme}{source[end..]}") catch _ { continue }
       cells = build(changed) catch _ { continue }
       entry = cells[0][0].entry else continue
       expect entry.final.outcome.peak_pressure_kpa.is_finite()
@@ -66,5 +64,3 @@ test "an extreme constant is refused, overflows or gives finite numbers" {
 
   expect entries > 50
 }
-
-const number_bytes = ascii_set("0123456789.-e")
