@@ -52,6 +52,23 @@ test "the end gas is the whole charge until some has burned, though the burn has
   }
 }
 
+test "zeros at the start of a curve are just a longer delay" {
+  var padded = copy sample_engine
+  padded.heat_loss.wall_temperature_k = 900.0  // This raises the pressure, as burning would.
+  var delayed = copy padded
+
+  lines = each(2..=12)
+  padded.burn.curve = :points(List.filled(lines, 0.0) + [1.0])
+  delayed.burn.curve = :points([0.0, 1.0])
+  delayed.burn.duration_deg = padded.burn.duration_deg / F64(lines)
+  delayed.burn.delay_deg += padded.burn.duration_deg - delayed.burn.duration_deg
+
+  point = OperatingPoint { speed_rpm: each(1000.0, 3000.0), load_kpa: 60.0 }
+  (actual, expected) = (simulate(padded, point, 40.0), simulate(delayed, point, 40.0))
+  expect is_close(actual.knock_integral, expected.knock_integral, 1e-5)
+  expect is_close(actual.torque_nm, expected.torque_nm, 1e-5)
+}
+
 test "the steps run from valve to valve, wherever the burn is" {
   var engine = copy sample_engine
   engine.burn.curve = each(sample_engine.burn.curve, Curve.points([0.0, 0.0, 0.3, 1.0, 1.0]))
@@ -67,6 +84,13 @@ test "a burn is late if end gas is left when the exhaust valve opens" {
   // 90% has burned 43.8 degrees after the spark.
   expect simulate(sample_engine, full_load, -86.0).burns_in_time
   expect not simulate(sample_engine, full_load, -87.0).burns_in_time
+}
+
+test "end gas that's gone just as the exhaust valve opens is in time, and no later" {
+  var engine = copy sample_engine
+  engine.burn.curve = :points([0.0, 0.9, 1.0])  // 90% has burned 30 degrees after the spark.
+  expect simulate(engine, full_load, -100.0).burns_in_time
+  expect not simulate(engine, full_load, -100.000001).burns_in_time
 }
 
 test "however fast heat passes, the gas settles at the wall's temperature" {

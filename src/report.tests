@@ -6,6 +6,20 @@ expect angle_text(3, 0.75) == "3.00"
 expect angle_text(-0.5, 0.5) == "-0.5"
 expect angle_text(0.703125, 0.3515625) == "0.7031250"
 
+test "each of a state's numbers is in its own column" {
+  state = State {
+    crank_deg: 1.0,
+    volume_m3: 2e-6,
+    pressure_kpa: 3.0,
+    temperature_k: 4.0,
+    end_gas_k: 5.0,
+    burned: 0.6,
+    knock_integral: 0.7,
+  }
+
+  expect trace_csv([state]).lines()[1] == "1.000,2.000,3.0,4.0,5.0,0.6000,0.7000"
+}
+
 test "a printed angle reads back exactly" (near: Advance, step: AngleStep) {
   advance = near - near % step
   expect Degrees.read(angle_text(advance, step)) == advance
