@@ -1,4 +1,4 @@
-import ./samples { sample_engine, sample_file }
+import ./samples { number_spans, sample_engine, sample_file }
 
 // What the user is told, if one piece of the example is replaced.
 fn refusal(piece: Str, replacement: Str) -> Text {
@@ -26,6 +26,46 @@ test "a number out of range is refused by name" {
   expect refusal(`"margin": 0.1`, each(`"margin": -0.1`, `"margin": 10`))
     == `"engine.knock.margin": must be 0 or more, and below 1`
   expect refusal("0.75", "0") == `"controller.angle_step_deg": must be 0.01 to 180`
+}
+
+// Which of these values the example's field may take. Where two fields share a name, it's either.
+fn accepted_values(field: Str) -> List<F64> {
+  source = json.encode(parse(sample_file))
+  spans = number_spans(source).filter(((start, _)) => source[..start].ends_with("\"{field}\":"))
+  [-0.5, 0.0, 0.5, 1.0, 1.5].filter(value => spans.any(((start, end)) => {
+    _ = parse("{source[..start]}{value}{source[end..]}") catch _ { return false }
+    true
+  }))
+}
+
+test "each of the engine's constants has the range that its meaning allows" {
+  for field in [
+    "bore_mm", "stroke_mm", "temperature_k", "gas_constant_j_per_kg_k", "air_fuel_ratio",
+    "fuel_mj_per_kg", "a", "duration_deg", "reference_rpm", "reference_kpa", "wall_temperature_k",
+    "scale_ms", "octane",
+  ] {
+    expect accepted_values(field) == [0.5, 1.0, 1.5]
+  }
+
+  for field in ["m", "delay_deg", "scale", "c1", "c2", "pressure_exponent", "activation_k"] {
+    expect accepted_values(field) == [0.0, 0.5, 1.0, 1.5]
+  }
+
+  for field in ["speed_exponent", "load_exponent", "octane_exponent"] {
+    expect accepted_values(field) == [-0.5, 0.0, 0.5, 1.0, 1.5]
+  }
+
+  for field in ["compression_ratio", "gamma"] { expect accepted_values(field) == [1.5] }
+  for field in ["residual_fraction", "margin"] { expect accepted_values(field) == [0.0, 0.5] }
+  for field in ["combustion_efficiency", "watch_until_burned"] {
+    expect accepted_values(field) == [0.5, 1.0]
+  }
+}
+
+test "a valve event has to lie within its stroke" {
+  angle = each("135,", "130\n")
+  expect refusal(angle, "180{angle[3..]}") == "accepted"
+  expect refusal(angle, "181{angle[3..]}").ends_with("must be above 0 and at most 180")
 }
 
 test "a step is never rounded" {
