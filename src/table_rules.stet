@@ -103,6 +103,8 @@ pub spec fn Cell.is_right(self, setup: Setup) -> Bool {
   if not is_limited_by(setup, @point, @entry?.best.advance, @limit) { return false }
   entry = @entry else return every advance: Advance { not is_acceptable(setup, @point, advance) }
   is_sound(setup, @point, entry.final)
+    and entry.final.outcome.knock_integral <= 1.0 - setup.engine.knock.margin
+    and entry.final.outcome.burns_in_time
     and is_sound(setup, @point, entry.best)
     and has_most_torque(setup, @point, entry.best)
     and gains_from_advance(setup, @point, entry.final)
@@ -143,6 +145,16 @@ spec fn are_near(first: Cell, second: Cell, jump: Jump) -> Bool {
 
 spec fn advances_of(cells: Grid<Cell>) -> Grid<Advance?> {
   cells.map(row => row.map(cell => cell.advance()))
+}
+
+spec fn flags_only_rough(setup: Setup, cells: Grid<Cell>) -> Bool {
+  every row in 0..cells.size {
+    every column, cell in cells[row] {
+      if cell.is_rough() and cell.advance() is some(advance) {
+        setup.smoothing.is_too_far_ahead(advances_of(cells), row, column, advance)
+      }
+    }
+  }
 }
 
 // The angle is acceptable, and has more torque than the entry.

@@ -31,6 +31,7 @@ pub fn build(setup: Setup) -> Grid<Cell> {
   claim succeeds == every load_kpa in setup.loads_kpa { can_simulate_row(setup, load_kpa) }
   claim if succeeds { has_right_cells(setup, result) }
   claim if succeeds { is_smooth_or_flagged(setup, result) }
+  claim if succeeds { flags_only_rough(setup, result) }
   claim if succeeds { wastes_no_torque(setup, result) }
   claim if succeeds { delays_least(setup, result) }
 
@@ -250,6 +251,7 @@ fn Survey.finish(self, setup: Setup, smoothed: Advance?, is_rough: Bool) -> Cell
   proved require @is_right(setup) and @misses_nothing(setup)
   proved require @offers(smoothed, is_rough)
   claim succeeds
+  claim if smoothed is some(entry) { sweep.run_trial(advance: entry) returned _ }
   claim if succeeds { identical(result.point, @point) and result.is_right(setup) }
   claim if succeeds {
     result.advance() == smoothed and result.is_rough() == (is_rough and smoothed is not none)
