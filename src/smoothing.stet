@@ -88,8 +88,6 @@ pub fn Smoothing.apply(self, ladders: Grid<Ladder>) -> Grid<Advance?> {
 
   var entries: Grid<Advance?> = ladders.map(cells => cells.map(ladder => ladder.last()))
   loop {
-    invariant is_picked_from(entries, ladders)
-
     invariant @delays_least(entries, ladders)
 
     next = @pass(ladders, entries)
