@@ -29,8 +29,11 @@
   If there is none, it keeps its latest acceptable angle, and is rough and not marked.
 - Load is the absolute pressure in the cylinder as the intake valve closes.
 - The knock delay has one Arrhenius formula. The user gives its constants, and not an expression.
+- The unburned gas exchanges heat with the wall until some of the charge has burned, and not after.
+  So extra zeros at the start of a measured curve act just like a longer delay.
 - Torques are compared unrounded.
-- If two angles have the same torque, the later spark is chosen.
+- If two angles have the same torque, the later spark is chosen. If they tie for the most torque, the
+  later one gives the limit, even if only the earlier one is acceptable.
 - Smoothing never picks an angle if a later acceptable one has at least as much torque.
 - A marked cell puts no limit on its neighbors, so the entries on its two sides may be far apart.
 - The limit given for a marked cell is whatever rules out its angle with the most torque.

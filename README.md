@@ -41,7 +41,7 @@ These print CSV:
     tmp/sparkmap trace examples/engine.json --rpm 2000 --kpa 110 --advance 15  # one cycle
 
 The exit code is 1 if the table was printed but has a marked or rough cell, 2 for bad input, and 3
-if the output couldn't be written.
+if the output couldn't be written, as to a full disk or a closed pipe.
 
 ## The setup file
 Start from [examples/engine.json](examples/engine.json). Every field is required.
@@ -66,20 +66,34 @@ out pumping and friction. On four cores, a 16 × 16 table with 65 angles takes a
 ## What's proved, and what's tested
 These are proved of every table that's built, taking the simulation's numbers as given:
 - Every entry is a whole multiple of the step, inside the controller's range.
-- A simulation at every entry's final angle keeps the knock margin. Each run also checks this, by
-  simulating the entry again.
+- Every entry is simulated again at its final angle, where it keeps the knock margin and its burn
+  ends in time. Each run also checks that result.
 - No entry fires earlier than a knocking candidate that has as much torque or more.
 - Every entry has more torque than each later candidate whose burn ends in time.
 - A cell's best choice has the most torque of its acceptable angles, and its entry is never earlier.
 - A cell is marked exactly when it has no acceptable angle.
-- Neighboring entries are within the allowed jump, unless the earlier spark is flagged as rough, and
-  a rough cell has no later acceptable angle.
+- A cell is flagged as rough exactly when it's ahead of a neighbor by more than the allowed jump, and
+  then it has no later acceptable angle.
+- Any acceptable angle with more torque than a cell's entry would be too far ahead of a neighbor.
+- Smoothing delays no more than it must. Of all the tables that are smooth in the same way, and whose
+  entries are acceptable and have more torque than each later acceptable angle, none has an earlier
+  spark in any cell.
+- A cell's letter is true, as is its `limit` in `--format cells`. It's `S` exactly when an acceptable
+  angle has more torque than the entry. Otherwise it describes the candidate with the most torque,
+  or the latest of them in a tie. That one knocks (`K`), or burns late (`B`), or is the entry, at an
+  end of the range (`R`) or inside it (`T`).
+- A cell's `status` is true, a rough cell has its `!`, and there's a warning exactly when some cell is
+  marked or rough.
 
-Two more are proved of one step each, and how those steps are fed is only tested. Of the angles that
-smoothing is offered, it delays no cell more than it must. And the limit found for a sweep is the one
-that applies to its angle with the most torque.
+It's also proved that a valid setup is refused a table exactly when one of its simulations overflows,
+and that a command's exit code is 2 if it fails, 3 if its output is lost, and otherwise 1 with a
+warning or 0 without. The proofs cover runs that finish. They don't rule out a crash.
+
+The proofs about printing stop at each cell's own text. Printing the numbers, laying out the table and
+the CSV, and the legend are only tested. So are reading the command line and the setup, and that
+ordinary constants don't overflow.
 
 The physics is only tested: against the Otto cycle, worked examples, and a separate Runge-Kutta
-solution of the same equations, which agrees to about 0.1% over a wide range of engines with Wiebe
-burns. It hasn't been compared with a real engine. Reading the setup, printing, and that ordinary
-constants give a table and don't overflow, are also only tested.
+solution of the same equations. That agrees to 0.1% over a wide range of engines, with Wiebe burns and
+with measured curves of up to 9 points, and on a few smooth curves of up to 300. A jagged curve of
+more than 64 points may be followed less closely. Nothing has been compared with a real engine.
