@@ -172,6 +172,11 @@ test "the model agrees for a fine curve, with or without a step for each point" 
   compare_with_model([each(0, 10, 20); 13], recorded_points(each(64, 65, 300)))
 }
 
+test "the model agrees for a fine curve that was rounded to whole percents" {
+  points = recorded_points(181).map(point => (point * 100.0).round() / 100.0)
+  compare_with_model([each(0, 10, 20); 13], points)
+}
+
 test "a very fine curve doesn't take a step for each point" {
   var engine = copy sample_engine
   engine.burn.curve = :points(recorded_points(5000))

@@ -28,6 +28,16 @@ test "each cell's best choice, or its mark, is what the independent model finds"
   }
 }
 
+test "an entry keeps the knock margin when a fine curve has a sharp rise" {
+  var setup = Setup { ..wide_setup, speeds_rpm: [2000.0], loads_kpa: [130.0] }
+  points = [0.0] + List.filled(40, 0.05) + List.filled(59, 0.85) + [1.0]
+  setup.engine.burn.curve = :points(points)
+  setup.engine.burn.duration_deg = 70.0
+  cell = build(setup)[0][0]
+  expect modeled_outcome(setup.engine, cell.point, 11.25).knock_integral > 0.9
+  expect cell.advance() == 10.5
+}
+
 test "a small table is smoothed around its marked cell" {
   cells = build(small_setup)
   expect cells.map(row => row.map(cell => cell.entry?.best.advance))
