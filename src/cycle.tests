@@ -129,11 +129,28 @@ test "the model agrees where heat loss is strongest, and where knock rises most 
 // How much burns from each point to the next, in proportion. A zero makes a flat stretch.
 type Rises = List<Dial> where it.size <= 8 and it.any(rise => rise > 0)
 
-fn points_of(rises: Rises) -> Points {
+fn points_of(rises: [Int]) -> Points {
   List.filled_by(rises.size + 1, at => F64(rises[..at].sum()) / F64(rises.sum()))
 }
 
 test "the model agrees for measured curves too" (dials: [Dial; 13], rises: Rises) {
+  compare_with_model(dials, points_of(rises))
+}
+
+type Lines = Int where 1 <= it <= 400
+
+// Each is a line, counted around the curve, and how much more it burns than the lines beside it.
+type Spikes = List<(Lines, Dial)> where it.size <= 6
+
+test "the model agrees however many points a curve has, and wherever it rises sharply" (
+  dials: [Dial; 13],
+  lines: Lines,
+  spikes: Spikes,
+  is_flat_between: Bool,
+) {
+  var rises = List.filled(lines, if is_flat_between { 0 } else { 1 })
+  rises[lines / 2] = 1
+  for (line, height) in spikes { rises[line % lines] += height * lines }
   compare_with_model(dials, points_of(rises))
 }
 
