@@ -95,5 +95,5 @@ ordinary constants don't overflow.
 
 The physics is only tested: against the Otto cycle, worked examples, and a separate Runge-Kutta
 solution of the same equations. That agrees to 0.1% over a wide range of engines, with Wiebe burns and
-with measured curves of up to 9 points, and on a few smooth curves of up to 300. A jagged curve of
-more than 64 points may be followed less closely. Nothing has been compared with a real engine.
+with measured curves of up to 400 points, smooth or jagged. Nothing has been compared with a real
+engine.

@@ -90,14 +90,33 @@ pub fn Flame.burned_by(self, crank_deg: F64) -> F64 {
 
 pub fn Flame.crank_deg_at(self, burned: F64) -> F64 { @crank_deg_after(@curve.progress_at(burned)) }
 
-// A curve with more points than this bends little at each, and a step for each would be slow.
-const max_corners = 64
-
-// The angles at which a coarse measured curve turns from one line to the next.
+// The angles at which a measured curve turns. From each to the next, it's all but straight, so a
+// smooth curve has few of them, however many points it has.
 pub fn Flame.corners_deg(self) -> List<F64> {
   :points(points) = @curve else return []
-  if points.size > max_corners { return [] }
-  List.filled_by(points.size, at => @crank_deg_after(F64(at) / F64(points.size - 1)))
+  var corners = List<F64>(), at = 0
+  while at < points.size - 1 {
+    at = next_corner(points, at)
+    corners.push(@crank_deg_after(F64(at) / F64(points.size - 1)))
+  }
+
+  corners
+}
+
+// A stretch counts as straight if no point is further from its line than this share of the charge.
+const max_bend = 1e-4
+
+// Extends a line from this point for as long as it passes close to every point on its way.
+fn next_corner(points: [F64], first: Int) -> Int {
+  var least_slope = -F64.infinity(), most_slope = F64.infinity()
+  for at in first + 1..points.size {
+    (rise, run) = (points[at] - points[first], F64(at - first))
+    if not (least_slope <= rise / run <= most_slope) { return at - 1 }
+    least_slope = max(least_slope, (rise - max_bend) / run)
+    most_slope = min(most_slope, (rise + max_bend) / run)
+  }
+
+  points.size - 1
 }
 
 fn Flame.crank_deg_after(self, progress: F64) -> F64 {

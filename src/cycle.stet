@@ -103,11 +103,12 @@ fn Cycle.new(engine: Engine, point: OperatingPoint, advance_deg: F64) -> Cycle {
 // smoothly with the spark, and don't jump as an event crosses from one step to the next.
 fn Cycle.step_ends(self) -> List<F64> {
   last_deg = @engine.cylinder.exhaust_opens_deg_atdc
+  corners_deg = @flame.corners_deg()
   var ends = List<F64>(), from_deg = @initial.crank_deg
   for event_deg in [@flame.lit_deg, @end_gas_gone_deg, @flame.end_deg, last_deg] {
     to_deg = min(event_deg, last_deg)
     if to_deg <= from_deg { continue }
-    @add_phase(edit ends, from_deg, to_deg)
+    @add_phase(edit ends, from_deg, to_deg, corners_deg)
     from_deg = to_deg
   }
 
@@ -116,8 +117,8 @@ fn Cycle.step_ends(self) -> List<F64> {
 
 // The pressure often peaks at a corner of a measured curve, so a step ends on each. The stretches
 // between them share the phase's steps by length, and one that burns steeply gets more.
-fn Cycle.add_phase(self, edit ends: List<F64>, start_deg: F64, end_deg: F64) {
-  corners = @flame.corners_deg().filter(corner_deg => start_deg < corner_deg < end_deg)
+fn Cycle.add_phase(self, edit ends: List<F64>, start_deg: F64, end_deg: F64, corners_deg: [F64]) {
+  corners = corners_deg.filter(corner_deg => start_deg < corner_deg < end_deg)
   var from_deg = start_deg
   for to_deg in corners + [end_deg] {
     span_deg = to_deg - from_deg

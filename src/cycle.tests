@@ -185,7 +185,7 @@ fn recorded_points(size: Size) -> Points {
   })
 }
 
-test "the model agrees for a fine curve, with or without a step for each point" {
+test "the model agrees for a fine curve that's smooth" {
   compare_with_model([each(0, 10, 20); 13], recorded_points(each(64, 65, 300)))
 }
 
