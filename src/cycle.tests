@@ -194,6 +194,10 @@ test "the model agrees for a fine curve that was rounded to whole percents" {
   compare_with_model([each(0, 10, 20); 13], points)
 }
 
+test "the model agrees where the pressure peaks long after a fine curve has ended" {
+  compare_with_model([0, 0, 0, 0, 0, 0, 0, 0, 0, 0, 0, 0, 19], points_of(List.filled(381, 1)))
+}
+
 test "a very fine curve doesn't take a step for each point" {
   var engine = copy sample_engine
   engine.burn.curve = :points(recorded_points(5000))

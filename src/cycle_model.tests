@@ -136,11 +136,13 @@ pub fn modeled_outcome(engine: Engine, point: OperatingPoint, advance_deg: F64) 
 
   var values: Values = [point.load_kpa * 1e3, engine.charge.temperature_k, 0.0, 0.0]
   var peak = 0.0
-  steps = (10_000 / edges.size).clamp(25, 500)  // A fine curve has many stretches, all short.
   for at in 0..edges.size - 1 {
     middle = (edges[at] + edges[at + 1]) / 2.0
     progress = (middle - start) / duration
     phase = Phase { progress, is_unburned: middle < lit, is_watched: middle < gone }
+
+    // A fine curve cuts the burn into many short stretches, which need fewer steps each.
+    steps = if 0.0 < progress < 1.0 { (10_000 / edges.size).clamp(25, 500) } else { 500 }
     h = (edges[at + 1] - edges[at]) / F64(steps)
     for step in 0..steps {
       values = model.step(phase, edges[at] + h * F64(step), h, values)
