@@ -93,6 +93,14 @@ test "end gas that's gone just as the exhaust valve opens is in time, and no lat
   expect not simulate(engine, full_load, -100.000001).burns_in_time
 }
 
+test "end gas that's gone at a curve's point is in time, wherever that point is" {
+  var engine = copy sample_engine
+  engine.burn.curve = :points([0.0, 0.3, 0.6, 0.9, 0.95, 1.0])
+  engine.burn.duration_deg = 50.0  // 90% has burned 34 degrees after the spark.
+  expect simulate(engine, full_load, -96.0).burns_in_time
+  expect not simulate(engine, full_load, -96.000001).burns_in_time
+}
+
 test "however fast heat passes, the gas settles at the wall's temperature" {
   var engine = copy sample_engine
   engine.heat_loss.scale = 1e9

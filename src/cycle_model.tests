@@ -61,7 +61,7 @@ fn first_burning(curve: Curve) -> F64 {
 fn inverse(curve: Curve, burned: F64) -> F64 {
   match curve {
     :wiebe(wiebe) => {
-      unburned = 1.0 - burned * (1.0 - (-wiebe.a).exp())
+      unburned = (1.0 - burned) + burned * (-wiebe.a).exp()
       (-unburned.ln() / wiebe.a).pow(1.0 / (wiebe.m + 1.0))
     }
     :points(points) => {

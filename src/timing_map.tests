@@ -1,4 +1,5 @@
 import json
+import ./burn { Wiebe }
 import ./cycle_model { modeled_outcome }
 import ./samples { number_spans, rough_setup, small_setup, wide_setup }
 import ./setup { parse }
@@ -36,6 +37,15 @@ test "an entry keeps the knock margin when a fine curve has a sharp rise" {
   cell = build(setup)[0][0]
   expect modeled_outcome(setup.engine, cell.point, 11.25).knock_integral > 0.9
   expect cell.advance() == 10.5
+}
+
+test "an entry keeps the knock margin when a steep burn is watched to its end" {
+  var setup = Setup { ..wide_setup, speeds_rpm: [2000.0], loads_kpa: [100.0] }
+  setup.engine.burn.curve = :wiebe(Wiebe { a: 50.0, m: 2.0 })
+  setup.engine.knock.watch_until_burned = 1.0
+  cell = build(setup)[0][0]
+  expect modeled_outcome(setup.engine, cell.point, 2.25).knock_integral > 0.9
+  expect cell.advance() == 1.5
 }
 
 test "a small table is smoothed around its marked cell" {
