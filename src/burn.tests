@@ -32,6 +32,19 @@ test "the angle for a fraction is where that fraction has burned" {
   expect is_close(flame.burned_by(flame.crank_deg_at(burned)), burned)
 }
 
+// Sums in a spreadsheet leave points that differ only in their last digit.
+const fractions = [0.0, 0.3, 0.8999999999999999, 0.9, 0.9999999999999999, 1.0]
+
+type Pick = Int where 0 <= it < 6
+
+test "a point's fraction is reached exactly at the first point that has it" (picks: List<Pick>) {
+  points: Points = [0.0] + picks.sorted().map(pick => fractions[pick]) + [1.0]
+  for at in 1..points.size {
+    if points[at] == points[at - 1] { continue }
+    expect Curve.points(points).progress_at(points[at]) == F64(at) / F64(points.size - 1)
+  }
+}
+
 test "points have to describe a whole burn" {
   expect rises_to_one([0.0, 1.0])
   expect not rises_to_one([])

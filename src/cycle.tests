@@ -134,6 +134,17 @@ test "the model agrees where heat loss is strongest, and where knock rises most 
   compare_with_model([0, 0, 0, 0, 0, 0, 10, 3, 0, 0, 0, 0, 18])
 }
 
+test "the model agrees however steep a Wiebe curve is, and however long it's watched" (
+  dials: [Dial; 4],
+) {
+  var engine = copy sample_engine
+  a = F64(10).pow(between(0.0, 2.0, dials[0]))
+  engine.burn.curve = :wiebe(Wiebe { a, m: between(1.0, 4.0, dials[1]) })
+  engine.knock.watch_until_burned = each(0.5, 0.999999, 1.0)
+  point = OperatingPoint { speed_rpm: between(500.0, 9000.0, dials[2]), load_kpa: 100.0 }
+  expect_agreement(engine, point, between(-20.0, 60.0, dials[3]))
+}
+
 // How much burns from each point to the next, in proportion. A zero makes a flat stretch.
 type Rises = List<Dial> where it.size <= 8 and it.any(rise => rise > 0)
 
