@@ -1,6 +1,6 @@
 // When the charge burns, and how fast.
 import json { Json }
-import ./quantities { Finite, NonNegative, OperatingPoint, Positive }
+import ./quantities { Finite, NonNegative, NonzeroFraction, OperatingPoint, Positive }
 
 // The delay and the duration are those at the reference speed and load. Elsewhere, both are
 // stretched by a power of the speed and a power of the load.
@@ -47,8 +47,20 @@ fn interpolate(points: Points, progress: F64) -> F64 {
   points[before] + (points[before + 1] - points[before]) * (position - F64(before))
 }
 
-// The least progress at which this fraction has burned, by bisection.
-fn Curve.progress_at(self, burned: F64) -> F64 {
+// The least progress at which this fraction has burned.
+fn Curve.progress_at(self, burned: NonzeroFraction) -> F64 {
+  match self {
+    // A steep curve rounds to 1 well before its end, so a search would stop short.
+    :wiebe(_) => if burned == 1.0 { 1.0 } else { @bisect(burned) }
+    :points(points) => {
+      before = points.partition_point(point => point < burned) - 1
+      along = (burned - points[before]) / (points[before + 1] - points[before])
+      (F64(before) + along) / F64(points.size - 1)
+    }
+  }
+}
+
+fn Curve.bisect(self, burned: F64) -> F64 {
   var low = 0.0, high = 1.0
   for _ in 0..40 {
     middle = (low + high) / 2.0
@@ -88,7 +100,9 @@ pub fn Flame.burned_by(self, crank_deg: F64) -> F64 {
   @curve.burned_at((crank_deg - @start_deg) / (@end_deg - @start_deg))
 }
 
-pub fn Flame.crank_deg_at(self, burned: F64) -> F64 { @crank_deg_after(@curve.progress_at(burned)) }
+pub fn Flame.crank_deg_at(self, burned: NonzeroFraction) -> F64 {
+  @crank_deg_after(@curve.progress_at(burned))
+}
 
 // The angles at which a measured curve turns. From each to the next, it's all but straight, so a
 // smooth curve has few of them, however many points it has.
