@@ -4,7 +4,10 @@
 - **Should a spark be refused if the candidates miss the knock that it has passed?** Only the
   controller's own angles can make a spark too early. If its range starts beyond the angles that
   knock, or its step jumps over them, a spark far past the torque peak is still acceptable. With the
-  example's engine and a range of 58.5 to 60, the cell at 500 rpm and 130 kPa reads `58.50 R`.
+  example's engine and a range of 58.5 to 60, the cell at 500 rpm and 130 kPa reads `58.50 R`. From
+  62 to 75 it reads `62.25 R`, with negative torque, and with a burn of 20 degrees a range from 33 is
+  enough. Each is `ok`, with exit code 0. The alternative is to simulate angles later than the range
+  too, and let their knock make a spark too early. That would widen rule 8, so it's left as it is.
 
 ## Rules that must always hold
 1. No entry in my table is predicted to knock: each is simulated again at its final angle, and keeps

@@ -41,7 +41,7 @@ These print CSV:
     tmp/sparkmap trace examples/engine.json --rpm 2000 --kpa 110 --advance 15  # one cycle
 
 The exit code is 1 if the table was printed but has a marked or rough cell, 2 for bad input, and 3
-if the output couldn't be written, as to a full disk or a closed pipe.
+if the results couldn't be written, as to a full disk or a closed pipe.
 
 ## The setup file
 Start from [examples/engine.json](examples/engine.json). Every field is required.
@@ -85,15 +85,16 @@ These are proved of every table that's built, taking the simulation's numbers as
 - A cell's `status` is true, a rough cell has its `!`, and there's a warning exactly when some cell is
   marked or rough.
 
-It's also proved that a valid setup is refused a table exactly when one of its simulations overflows,
-and that a command's exit code is 2 if it fails, 3 if its output is lost, and otherwise 1 with a
-warning or 0 without. The proofs cover runs that finish. They don't rule out a crash.
+It's also proved that a valid setup is refused a table exactly when one of its simulations reports an
+overflow, and that a command's exit code is 2 if it fails, 3 if its results are lost, and otherwise 1
+with a warning or 0 without. The proofs cover runs that finish. They don't rule out a crash.
 
-The proofs about printing stop at each cell's own text. Printing the numbers, laying out the table and
-the CSV, and the legend are only tested. So are reading the command line and the setup, and that
-ordinary constants don't overflow.
+Of what's printed, the proofs cover only each cell's letter, `limit` and `status`, and a rough cell's
+`!`. That a cell is printed with its own angle, or with `none` if it's marked, is only tested. So are
+the other numbers, that no other cell has a `!`, the layout and the legend, reading the command line
+and the setup, and what counts as an overflow.
 
 The physics is only tested: against the Otto cycle, worked examples, and a separate Runge-Kutta
-solution of the same equations. That agrees to 0.1% over a wide range of engines, with Wiebe burns and
-with measured curves of up to 400 points, smooth or jagged. Nothing has been compared with a real
-engine.
+solution of the same equations. That agrees to 0.1% over a wide range of engines, with Wiebe burns
+(`a` from 1 to 100, `m` from 1 to 4) and with measured curves of up to 400 points, smooth or jagged.
+Nothing has been compared with a real engine.
