@@ -1,13 +1,7 @@
 # Notes
 
 ## Open questions about the spec
-- **Should a spark be refused if the candidates miss the knock that it has passed?** Only the
-  controller's own angles can make a spark too early. If its range starts beyond the angles that
-  knock, or its step jumps over them, a spark far past the torque peak is still acceptable. With the
-  example's engine and a range of 58.5 to 60, the cell at 500 rpm and 130 kPa reads `58.50 R`. From
-  62 to 75 it reads `62.25 R`, with negative torque, and with a burn of 20 degrees a range from 33 is
-  enough. Each is `ok`, with exit code 0. The alternative is to simulate angles later than the range
-  too, and let their knock make a spark too early. That would widen rule 8, so it's left as it is.
+None.
 
 ## Rules that must always hold
 1. No entry in my table is predicted to knock: each is simulated again at its final angle, and keeps
@@ -19,15 +13,23 @@
 5. I give up no torque without a reason: a cell's best choice has the most torque of its acceptable
    angles, and smoothing delays it no more than it must.
 6. Neighboring entries differ by no more than I allowed, or else I'm told.
-7. The reason given for a cell is the one that limited it.
+7. The reason given for a cell is the one that limited it. What its letter and `held_by` tell me is
+   true, and `held_by` leaves nothing out.
 8. No entry gets clear of knock by firing earlier than a knocking candidate that has as much torque
    or more.
 9. At every entry, the unburned gas is gone when the exhaust valve opens.
+10. No entry breaks a limit that I gave: each is simulated again at its final angle against both the
+    pressure limit and the exhaust limit, rough cells too.
+11. No entry gets inside a limit by firing earlier than a candidate with the verdict `pressure` or
+    `exhaust` and as much torque or more.
 
 ## Other rules
-- Nothing but rule 8 rules out an angle for being early. One that's past the torque peak only so that
-  the burn ends in time is acceptable. Peak pressure, exhaust temperature and low torque rule nothing
-  out.
+- Only the controller's own angles are judged, for knock and for the limits alike. No angle outside
+  its range, or between its steps, makes a spark too early.
+- Nothing but rules 8 and 11 rules out an angle for being early. One that's past the torque peak only
+  so that the burn ends in time is acceptable. Low torque rules nothing out.
+- Peak pressure and exhaust temperature are compared unrounded, and one exactly at its limit keeps it.
+- A limit that's left out rules nothing out. One that's `null` is refused, like any other field.
 - If smoothing asks for an angle that isn't acceptable, the cell is delayed further, to one that is.
   If there is none, it keeps its latest acceptable angle, and is rough and not marked.
 - Load is the absolute pressure in the cylinder as the intake valve closes.
@@ -40,8 +42,11 @@
 - Smoothing never picks an angle if a later acceptable one has at least as much torque.
 - A marked cell puts no limit on its neighbors, so the entries on its two sides may be far apart.
 - The limit given for a marked cell is whatever rules out its angle with the most torque.
-- An angle that both knocks and burns late counts as knock. One that does either is never
-  `too_early`.
+- An angle has one verdict, the first that applies of `knock`, `late_burn`, `pressure`, `exhaust` and
+  `too_early`. Letters, `held_by` and rule 11 go by that verdict alone. So an angle that burns late
+  makes no spark too early, even if it's also too hot.
+- `held_by` lists the verdicts of all of a marked cell's candidates, or of those later than a rough
+  cell's entry, but never `too_early`.
 - With a margin of 0, an integral of exactly 1 still counts as knock.
 - The angle step is at least 0.01 degrees, which bounds a sweep's size. The controller's angles and
   the jumps may have 8 decimal places. More are refused, and never rounded.
