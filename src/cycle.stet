@@ -24,6 +24,7 @@ pub data State {
 pub data Outcome {
   torque_nm: Finite,  // The work between the valve events, spread over a four-stroke cycle.
   peak_pressure_kpa: F64,
+  exhaust_k: F64,  // The gas's temperature in the cylinder, as the exhaust valve opens.
   knock_integral: F64,
   burns_in_time: Bool,  // Whether the end gas is gone when the exhaust valve opens.
 }
@@ -61,6 +62,7 @@ pub fn observe(
   Outcome {
     torque_nm: state.work_j / F64(720).to_radians(),
     peak_pressure_kpa,
+    exhaust_k: state.temperature_k,
     knock_integral: state.knock_integral,
     burns_in_time: cycle.end_gas_gone_deg <= engine.cylinder.exhaust_opens_deg_atdc,
   }

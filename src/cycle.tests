@@ -24,6 +24,9 @@ test "an instant burn at the top, with no heat loss, is the Otto cycle" {
 
   rise_kpa = 0.3 * heat_j / engine.cylinder.volume_m3(0.0) / 1000.0
   expect is_close(outcome.peak_pressure_kpa, 100.0 * F64(10).pow(1.3) + rise_kpa)
+
+  rise_k = heat_j / (mass_kg * 287.0 / 0.3)
+  expect is_close(outcome.exhaust_k, 330.0 + rise_k * F64(10).pow(-0.3))
 }
 
 test "with a constant delay, the knock integral is the time until the end gas is gone" {
@@ -78,6 +81,12 @@ test "the steps run from valve to valve, wherever the burn is" {
   for at in 1..states.size {
     expect 0.0 < states[at].crank_deg - states[at - 1].crank_deg < 0.5001
   }
+}
+
+test "the exhaust temperature is the last state's, even if the charge is still burning" {
+  advance_deg = each(134.0, 20.0, -100.0, -129.0)
+  expect states_of(sample_engine, full_load, advance_deg).last()?.temperature_k
+    == simulate(sample_engine, full_load, advance_deg).exhaust_k
 }
 
 test "a burn is late if end gas is left when the exhaust valve opens" {
@@ -262,6 +271,7 @@ fn expect_agreement(engine: Engine, point: OperatingPoint, advance_deg: F64) {
   modeled = modeled_outcome(engine, point, advance_deg)
   expect is_close(actual.knock_integral, modeled.knock_integral, 0.001)
   expect is_close(actual.peak_pressure_kpa, modeled.peak_pressure_kpa, 0.001)
+  expect is_close(actual.exhaust_k, modeled.exhaust_k, 0.001)
   expect actual.burns_in_time == modeled.burns_in_time
 
   // A bad spark's torque can be near zero, so its error is measured against an ordinary torque,

@@ -150,9 +150,12 @@ pub fn modeled_outcome(engine: Engine, point: OperatingPoint, advance_deg: F64) 
     }
   }
 
+  // The mass is fixed, so the temperature goes with the product of pressure and volume.
+  trapped = point.load_kpa * 1e3 * model.volume(model.intake())
   Outcome {
     torque_nm: values[2] / (4.0 * pi),
     peak_pressure_kpa: peak / 1e3,
+    exhaust_k: engine.charge.temperature_k * values[0] * model.volume(exhaust) / trapped,
     knock_integral: values[3],
     burns_in_time: gone <= exhaust,
   }

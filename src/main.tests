@@ -55,8 +55,8 @@ test "the list of cells calls a rough cell rough, and its neighbor ok" with scen
   with_setup(rough_setup(), () => {
     ran = run_command("build engine.json --format cells")
     expect ran.stdout.lines()[1..] == [
-      "1000,100,rough,smoothing,21,38.966,0.8887,3239,torque_peak,30,40.106,0.8432,4235",
-      "4000,100,ok,torque_peak,15,46.312,0.1906,6139,torque_peak,15,46.312,0.1906,6139",
+      "1000,100,rough,smoothing,21,38.966,0.8887,3239,1553.9,torque_peak,30,40.106,0.8432,4235,1431.4",
+      "4000,100,ok,torque_peak,15,46.312,0.1906,6139,1509.9,torque_peak,15,46.312,0.1906,6139,1509.9",
     ]
     expect ran.exit_code == 1 and ran.stderr == rough_warning
   })
@@ -87,7 +87,7 @@ test "a burn that never finishes in time is marked, though it doesn't knock" wit
     expect ran.stdout.contains("\nB     the angle with the most torque is still burning")
     expect ran.exit_code == 1
     expect run_command("build engine.json --format cells").stdout.lines()[1..]
-      == ["6000,30,marked,late_burn,,,,,late_burn,,,,"]
+      == ["6000,30,marked,late_burn,,,,,,late_burn,,,,,"]
   })
 }
 
@@ -139,10 +139,11 @@ test "the list of cells shows what smoothing gave up" with scenarios {
     lines = ran.stdout.lines()
     expect lines.size == 13
     expect lines[0]
-      == "speed_rpm,load_kpa,status,limit,advance_deg,torque_nm,knock_integral,peak_kpa,"
-        + "best_limit,best_advance_deg,best_torque_nm,best_knock_integral,best_peak_kpa"
-    expect lines[10] == "1000,220,marked,knock,,,,,knock,,,,"
-    expect lines[8] == "3000,130,ok,smoothing,9,54.143,0.3326,4436,knock,21,58.359,0.7536,6393"
+      == "speed_rpm,load_kpa,status,limit,advance_deg,torque_nm,knock_integral,peak_kpa,exhaust_k,"
+        + "best_limit,best_advance_deg,best_torque_nm,best_knock_integral,best_peak_kpa,best_exhaust_k"
+    expect lines[10] == "1000,220,marked,knock,,,,,,knock,,,,,"
+    expect lines[8]
+      == "3000,130,ok,smoothing,9,54.143,0.3326,4436,1687.5,knock,21,58.359,0.7536,6393,1549.8"
   })
 }
 
@@ -151,13 +152,13 @@ test "a sweep shows where knock begins, and agrees with the table" with scenario
     ran = run_command("sweep engine.json --rpm 3000 --kpa 130")
     lines = ran.stdout.lines()
     expect ran.exit_code == 0 and lines.size == 17
-    expect lines[0] == "advance_deg,torque_nm,knock_integral,peak_kpa,verdict"
-    expect lines[10] == "21,58.359,0.7536,6393,acceptable"
+    expect lines[0] == "advance_deg,torque_nm,knock_integral,peak_kpa,exhaust_k,verdict"
+    expect lines[10] == "21,58.359,0.7536,6393,1549.8,acceptable"
     expect lines[11].starts_with("24,") and lines[11].ends_with(",knock")
   })
 }
 
-test "a trace runs from valve to valve, and ends with the sweep's knock integral" with scenarios {
+test "a trace runs from valve to valve, and ends with the sweep's numbers" with scenarios {
   with_setup(small_setup, () => {
     ran = run_command("trace engine.json --rpm 3000 --kpa 130 --advance 21")
     lines = ran.stdout.lines()
@@ -165,7 +166,7 @@ test "a trace runs from valve to valve, and ends with the sweep's knock integral
       == "crank_deg,volume_cm3,pressure_kpa,temperature_k,end_gas_k,burned,knock_integral"
     expect lines[1] == "-135.000,524.850,130.0,330.0,330.0,0.0000,0.0000"
     last = lines[lines.size - 1]
-    expect last.starts_with("130.000,") and last.ends_with(",,1.0000,0.7536")
+    expect last.starts_with("130.000,") and last.ends_with(",1549.8,,1.0000,0.7536")
   })
 }
 
@@ -214,7 +215,7 @@ test "a fast burn can be too early within an ordinary range" with scenarios {
   setup.controller.max_advance_deg = 42
   with_setup(setup, () => {
     ran = run_command("build engine.json --format cells")
-    expect ran.stdout.lines()[1..] == ["500,130,marked,knock,,,,,knock,,,,"]
+    expect ran.stdout.lines()[1..] == ["500,130,marked,knock,,,,,,knock,,,,,"]
     expect ran.exit_code == 1
   })
 }
@@ -247,14 +248,14 @@ test "a spark may pass the torque peak so that the burn ends in time" with scena
 test "a sweep names the sparks that are too early, beyond a peak that knocks" with scenarios {
   controller = Controller { angle_step_deg: 15, min_advance_deg: -15, max_advance_deg: 75 }
   stdout = """
-    advance_deg,torque_nm,knock_integral,peak_kpa,verdict
-    -15,42.849,0.7369,3404,acceptable
-    0,48.232,1.7384,5182,knock
-    15,45.805,4.1168,7696,knock
-    30,33.508,5.0173,9566,knock
-    45,16.060,2.5311,9587,knock
-    60,-1.623,0.7879,9134,too_early
-    75,-17.575,0.2351,9084,too_early
+    advance_deg,torque_nm,knock_integral,peak_kpa,exhaust_k,verdict
+    -15,42.849,0.7369,3404,1605.4,acceptable
+    0,48.232,1.7384,5182,1348.4,knock
+    15,45.805,4.1168,7696,1118.1,knock
+    30,33.508,5.0173,9566,962.2,knock
+    45,16.060,2.5311,9587,892.5,knock
+    60,-1.623,0.7879,9134,872.7,too_early
+    75,-17.575,0.2351,9084,870.4,too_early
 
     """
   with_setup(Setup { ..wide_setup, controller }, () => {
@@ -266,15 +267,15 @@ test "a sweep names the sparks that are too early, beyond a peak that knocks" wi
 test "a sweep names the sparks that are too early, though the peak is clear" with scenarios {
   controller = Controller { angle_step_deg: 10, min_advance_deg: 0, max_advance_deg: 70 }
   stdout = """
-    advance_deg,torque_nm,knock_integral,peak_kpa,verdict
-    0,30.356,0.2962,2505,acceptable
-    10,32.351,0.5815,3372,acceptable
-    20,32.153,1.0622,4449,knock
-    30,29.205,1.5018,5495,knock
-    40,23.825,1.4478,6206,knock
-    50,17.004,0.9392,6470,knock
-    60,9.709,0.4630,6464,too_early
-    70,2.542,0.2040,6509,too_early
+    advance_deg,torque_nm,knock_integral,peak_kpa,exhaust_k,verdict
+    0,30.356,0.2962,2505,1587.7,acceptable
+    10,32.351,0.5815,3372,1435.5,acceptable
+    20,32.153,1.0622,4449,1302.0,knock
+    30,29.205,1.5018,5495,1199.6,knock
+    40,23.825,1.4478,6206,1134.6,knock
+    50,17.004,0.9392,6470,1103.8,knock
+    60,9.709,0.4630,6464,1096.4,too_early
+    70,2.542,0.2040,6509,1101.1,too_early
 
     """
   with_setup(Setup { ..wide_setup, controller }, () => {

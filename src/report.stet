@@ -184,7 +184,9 @@ pub fn trace_csv(states: [State]) -> Text {
   to_csv(rows)
 }
 
-const trial_columns: List<Text> = ["advance_deg", "torque_nm", "knock_integral", "peak_kpa"]
+const trial_columns: List<Text> = [
+  "advance_deg", "torque_nm", "knock_integral", "peak_kpa", "exhaust_k",
+]
 
 fn trial_fields(setup: Setup, trial: Trial) -> List<Text> {
   [
@@ -192,6 +194,7 @@ fn trial_fields(setup: Setup, trial: Trial) -> List<Text> {
     trial.outcome.torque_nm.to_fixed(3),
     trial.outcome.knock_integral.to_fixed(4),
     trial.outcome.peak_pressure_kpa.to_fixed(0),
+    trial.outcome.exhaust_k.to_fixed(1),
   ]
 }
 

@@ -7,6 +7,7 @@ fn trials_of(rows: [(u8, Verdict)]) -> List<Trial> {
     outcome = Outcome {
       torque_nm: F64(torque),
       peak_pressure_kpa: 0.0,
+      exhaust_k: 0.0,
       knock_integral: 0.0,
       burns_in_time: true,
     }

@@ -25,8 +25,8 @@ awk -F, '
   {
     check($5 / 0.75 == int($5 / 0.75) && -6 <= $5 && $5 <= 42, "the controller can use it")
     check($7 <= 0.9, "it keeps the margin")
-    check($5 <= $10, "smoothing only delays")
-    check(($5 < $10) == ($4 == "smoothing"), "smoothing is named when it delays")
+    check($5 <= $11, "smoothing only delays")
+    check(($5 < $11) == ($4 == "smoothing"), "smoothing is named when it delays")
     check(is_near(($1 - 500) "," $2, 6) && is_near($1 "," ($2 - 15), 7.5), "it is smooth")
     entry[$1 "," $2] = $5
   }
