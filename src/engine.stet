@@ -4,6 +4,7 @@ import ./burn { Burn }
 import ./cylinder { Cylinder }
 import ./heat_loss { HeatLoss }
 import ./knock { Knock }
+import ./limits { Limits }
 import ./quantities { AboveOne, NonzeroFraction, Positive, ProperFraction }
 
 pub data Engine {
@@ -12,6 +13,7 @@ pub data Engine {
   burn: Burn,
   heat_loss: HeatLoss,
   knock: Knock,
+  limits: Limits = Limits {},
 }
 
 // The gas that's trapped as the intake valve closes. It's ideal, and its properties are constant.

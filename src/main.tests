@@ -2,7 +2,10 @@
 import json
 import server/scenarios { CommandResult, run_command, start_command }
 import ./controller { Controller }
-import ./samples { constant_delay, rough_setup, small_setup, wide_setup }
+import ./limits { Limits }
+import ./samples {
+  boosted_file, boosted_setup, constant_delay, rough_setup, small_setup, wide_setup,
+}
 
 // The machine has the setup in engine.json.
 fn with_setup(setup: Setup, scene: fn()) {
@@ -281,5 +284,111 @@ test "a sweep names the sparks that are too early, though the peak is clear" wit
   with_setup(Setup { ..wide_setup, controller }, () => {
     expect run_command("sweep engine.json --rpm 1000 --kpa 80")
       == CommandResult { exit_code: 0, stdout }
+  })
+}
+
+test "smoothing stops short of the exhaust limit, and leaves the cell rough" with scenarios {
+  stdout = """
+    Spark advance, in degrees before top dead center
+
+    kPa/rpm    1000    2000     4000    6000
+         90  12.0 K  21.0 S   30.0 S  36.0 T
+        120   4.5 K  13.5 S   22.5 S  31.5 S
+        160  -4.5 K  !6.0 S  !16.5 S  24.0 P
+        200  none K  none K   none K  none K
+
+    T     at the torque peak
+    K     the angle with the most torque breaks the knock margin
+    P     the angle with the most torque breaks the pressure limit
+    S     delayed by smoothing
+    none  no angle is acceptable
+    !     rough: too far ahead of a neighbor, but no later angle is acceptable
+
+    """
+  stderr = "sparkmap: cells with no acceptable angle: 4; cells left rough: 2\n"
+  with_setup(boosted_setup, () => {
+    expect run_command("build engine.json") == CommandResult { exit_code: 1, stdout, stderr }
+  })
+}
+
+test "a pressure limit alone delays a cell, and its neighbors with it" with scenarios {
+  var setup = Setup {
+    ..wide_setup,
+    speeds_rpm: [4000.0, 5000.0, 6000.0],
+    loads_kpa: [100.0, 130.0, 160.0],
+  }
+
+  setup.engine.limits = Limits { max_peak_kpa: 6450.0 }
+  setup.controller.max_advance_deg = 42
+  stdout = """
+    kPa/rpm,4000,5000,6000
+    100,30.00,32.25,34.50
+    130,22.50,24.75,27.00
+    160,15.00,17.25,19.50
+
+    """
+  with_setup(setup, () => {
+    expect run_command("build engine.json --format csv") == CommandResult { exit_code: 0, stdout }
+  })
+}
+
+test "a sweep names the limit that each spark breaks" with scenarios {
+  controller = Controller { angle_step_deg: 6, min_advance_deg: 0, max_advance_deg: 60 }
+  stdout = """
+    advance_deg,torque_nm,knock_integral,peak_kpa,exhaust_k,verdict
+    0,57.248,0.1095,3563,1914.2,exhaust
+    6,62.083,0.1551,4227,1832.6,exhaust
+    12,66.472,0.2316,5077,1755.4,exhaust
+    18,70.142,0.3531,6129,1685.6,exhaust
+    24,72.796,0.5308,7369,1626.4,acceptable
+    30,74.160,0.7620,8745,1580.9,pressure
+    36,74.034,1.0131,10173,1551.0,knock
+    42,72.344,1.2120,11552,1537.6,knock
+    48,69.161,1.2707,12786,1540.1,knock
+    54,64.686,1.1491,13810,1556.8,knock
+    60,59.203,0.8992,14610,1584.7,pressure
+
+    """
+  with_setup(Setup { ..boosted_setup, controller }, () => {
+    expect run_command("sweep engine.json --rpm 6000 --kpa 160")
+      == CommandResult { exit_code: 0, stdout }
+  })
+}
+
+test "a late burn comes before the limits, and pressure before exhaust" with scenarios {
+  var setup = copy boosted_setup
+  setup.engine.knock.watch_until_burned = 1.0
+  setup.engine.limits = Limits { max_peak_kpa: 4000.0, max_exhaust_k: 1500.0 }
+  setup.controller = Controller { angle_step_deg: 20, min_advance_deg: -60, max_advance_deg: 40 }
+  stdout = """
+    advance_deg,torque_nm,knock_integral,peak_kpa,exhaust_k,verdict
+    -60,7.124,0.0209,1740,2649.8,late_burn
+    -40,14.303,0.0224,1740,2471.3,exhaust
+    -20,23.403,0.0271,1740,2229.4,exhaust
+    0,33.763,0.0500,1970,1956.6,exhaust
+    20,42.906,0.1784,3574,1697.8,exhaust
+    40,45.586,0.6724,6278,1543.5,pressure
+
+    """
+  with_setup(setup, () => {
+    expect run_command("sweep engine.json --rpm 6000 --kpa 100")
+      == CommandResult { exit_code: 0, stdout }
+  })
+}
+
+test "a limit of 0 prints no table" with scenarios {
+  with_setup(boosted_setup, () => {
+    scenarios.write_file("zero.json", boosted_file.replace("1650", "0"))
+    stderr = "sparkmap: \"engine.limits.max_exhaust_k\": must be above 0\n"
+    expect run_command("build zero.json") == CommandResult { exit_code: 2, stderr }
+  })
+}
+
+test "the limits don't change a trace, even one that breaks them" with scenarios {
+  with_setup(boosted_setup, () => {
+    scenarios.write_file("plain.json", json.encode(small_setup))
+    options = "--rpm 6000 --kpa 200 --advance 24"
+    ran = run_command("trace engine.json {options}")
+    expect ran.exit_code == 0 and ran == run_command("trace plain.json {options}")
   })
 }

@@ -16,6 +16,8 @@ table Reason  | letter: Str | meaning: Str {
   torque_peak | "T"         | "at the torque peak"
   knock       | "K"         | "the angle with the most torque breaks the knock margin"
   late_burn   | "B"         | "the angle with the most torque is still burning when the exhaust opens"
+  pressure    | "P"         | "the angle with the most torque breaks the pressure limit"
+  exhaust     | "E"         | "the angle with the most torque breaks the exhaust limit"
   range       | "R"         | "at the end of the controller's range"
   smoothing   | "S"         | "delayed by smoothing"
 }
@@ -27,6 +29,8 @@ spec fn is_true_letter(setup: Setup, cell: Cell, letter: u8?) -> Bool {
     some('T') => timing_map.is_limited_by(setup, cell.point, cell.advance(), :torque_peak)
     some('K') => timing_map.is_limited_by(setup, cell.point, cell.advance(), :knock)
     some('B') => timing_map.is_limited_by(setup, cell.point, cell.advance(), :late_burn)
+    some('P') => timing_map.is_limited_by(setup, cell.point, cell.advance(), :pressure)
+    some('E') => timing_map.is_limited_by(setup, cell.point, cell.advance(), :exhaust)
     some('R') => timing_map.is_limited_by(setup, cell.point, cell.advance(), :range)
     else => false
   }
@@ -38,6 +42,8 @@ fn reason_for(cell: Cell) -> Reason {
     :torque_peak => :torque_peak
     :knock => :knock
     :late_burn => :late_burn
+    :pressure => :pressure
+    :exhaust => :exhaust
     :range => :range
   }
 }

@@ -1,4 +1,5 @@
 import ./controller { Degrees }
+import ./samples { full_load }
 
 expect angle_text(30, 10) == "30"
 expect angle_text(0, 1) == "0"
@@ -23,4 +24,10 @@ test "each of a state's numbers is in its own column" {
 test "a printed angle reads back exactly" (near: Advance, step: AngleStep) {
   advance = near - near % step
   expect Degrees.read(angle_text(advance, step)) == advance
+}
+
+test "the limits' lines in the legend come after the late burn's" {
+  limits: List<sweep.Limit> = [:range, :exhaust, :pressure, :late_burn, :knock, :torque_peak]
+  cells = limits.map(limit => Cell { point: full_load, limit, entry: none })
+  expect legend([cells]).lines().map(line => line[..1]).join("") == "TKBPERn"
 }

@@ -5,6 +5,7 @@ import ./cylinder { Cylinder }
 import ./engine { Charge, Engine }
 import ./heat_loss { HeatLoss }
 import ./knock { Delay, Knock }
+import ./limits { Limits }
 import ./quantities { OperatingPoint }
 import ./setup { Setup }
 import ./smoothing { Smoothing }
@@ -83,6 +84,21 @@ pub const wide_setup = Setup {
   speeds_rpm: [500.0, 1000.0, 2000.0],
   loads_kpa: [100.0, 130.0],
 }
+
+// Under boost, this engine meets both of its limits as well as knock.
+pub const boosted_setup = Setup {
+  engine: Engine {
+    ..sample_engine,
+    limits: Limits { max_peak_kpa: 7500.0, max_exhaust_k: 1650.0 },
+  },
+  controller: Controller { angle_step_deg: 1.5, min_advance_deg: -15, max_advance_deg: 48 },
+  smoothing: Smoothing { max_speed_jump_deg: 9, max_load_jump_deg: 12 },
+  speeds_rpm: [1000.0, 2000.0, 4000.0, 6000.0],
+  loads_kpa: [90.0, 120.0, 160.0, 200.0],
+}
+
+// This describes the same setup.
+pub const boosted_file: [u8] = embed "../examples/boosted.json"
 
 pub fn constant_delay(scale_ms: F64) -> Delay {
   Delay { ..sample_knock.delay, scale_ms, octane: 100.0, pressure_exponent: 0.0, activation_k: 0.0 }

@@ -32,7 +32,8 @@ SyntaxError is Shown {
   }
 }
 
-// Nothing has a default, and an unknown name is refused, so a typo can't change the table.
+// Only the limits may be left out, and an unknown name is refused, so a typo can't change the
+// table.
 pub fn parse(source: [u8]) -> Setup {
   json.decode_strict<Setup>(source) catch json.Error {
     cause: :not_json,

@@ -1,4 +1,5 @@
-import ./samples { number_spans, sample_engine, sample_file }
+import ./limits { Limits }
+import ./samples { boosted_file, boosted_setup, number_spans, sample_engine, sample_file }
 
 // What the user is told, if one piece of the example is replaced.
 fn refusal(piece: Str, replacement: Str) -> Text {
@@ -94,4 +95,41 @@ test "values that contradict each other are refused" {
     .contains("no multiple of angle_step_deg")
   expect refusal(range, each(`-6, "max_advance_deg": 135`, `-130, "max_advance_deg": 42`))
     .contains("the controller's range must lie between")
+}
+
+test "the boosted example is read" { expect parse(boosted_file) == boosted_setup }
+
+fn read_limits(part: Str) -> Limits {
+  given = `{ "max_peak_kpa": 7500, "max_exhaust_k": 1650 }`
+  parse(boosted_file.replace(given, part)).engine.limits
+}
+
+test "either limit may be left out, or both" {
+  expect read_limits(`{ "max_peak_kpa": 0.5 }`) == Limits { max_peak_kpa: 0.5 }
+  expect read_limits(`{ "max_exhaust_k": 0.5 }`) == Limits { max_exhaust_k: 0.5 }
+  expect read_limits(`{}`) == Limits { max_peak_kpa: none, max_exhaust_k: none }
+}
+
+fn limits_refusal(part: Str) -> Text {
+  _ = read_limits(part) catch e { return "{e}" }
+  "accepted"
+}
+
+test "a limit of 0 or less is refused by name" {
+  name = each("max_peak_kpa", "max_exhaust_k")
+  expect limits_refusal("\{ \"{name}\": {each("0", "-0.0", "-1")} }")
+    == "\"engine.limits.{name}\": must be above 0"
+}
+
+test "a slip in the limits is refused by name, and never drops a limit" {
+  for (part, name) in [
+    (`{ "max_exhaust_c": 900 }`, "max_exhaust_c"),
+    (`{ "max_peak_kpa": null }`, "max_peak_kpa"),
+    (`{ "max_peak_kpa": 1e999 }`, "max_peak_kpa"),
+    (`{ "max_exhaust_k": "1650" }`, "max_exhaust_k"),
+    (`{ "max_exhaust_k": 1650, "max_exhaust_k": 9000 }`, "max_exhaust_k"),
+    ("null", "limits"),
+  ] {
+    expect limits_refusal(part).contains(name)
+  }
 }

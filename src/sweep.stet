@@ -4,12 +4,12 @@ import ./cycle { Outcome }
 import ./engine { Engine }
 import ./quantities { OperatingPoint }
 
-pub type Verdict = acceptable | knock | late_burn | too_early
+pub type Verdict = acceptable | knock | late_burn | pressure | exhaust | too_early
 
 pub data Trial { advance: Advance, outcome: Outcome, verdict: Verdict }
 
 // What kept a cell from having more torque.
-pub type Limit = torque_peak | range | knock | late_burn
+pub type Limit = torque_peak | range | knock | late_burn | pressure | exhaust
 
 pub fn Trial.is_acceptable(self) -> Bool { @verdict == :acceptable }
 
@@ -30,11 +30,23 @@ pub fn run_trial(engine: Engine, point: OperatingPoint, advance: Advance) -> Tri
 pub fn judge(engine: Engine, outcome: Outcome) -> Verdict {
   spec is_clear =
     outcome.knock_integral <= 1.0 - engine.knock.margin and outcome.knock_integral < 1.0
+  spec burns_well = is_clear and outcome.burns_in_time
+  spec keeps_pressure = if engine.limits.max_peak_kpa is some(max_kpa) {
+    outcome.peak_pressure_kpa <= max_kpa
+  }
+
+  spec keeps_exhaust = if engine.limits.max_exhaust_k is some(max_k) { outcome.exhaust_k <= max_k }
   claim (result == :knock) == not is_clear
-  claim (result == :acceptable) == (is_clear and outcome.burns_in_time)
+  claim (result == :late_burn) == (is_clear and not outcome.burns_in_time)
+  claim (result == :pressure) == (burns_well and not keeps_pressure)
+  claim (result == :exhaust) == (burns_well and keeps_pressure and not keeps_exhaust)
+  claim (result == :acceptable) == (burns_well and keeps_pressure and keeps_exhaust)
 
   if not engine.knock.keeps_margin(outcome.knock_integral) { return :knock }
-  if outcome.burns_in_time { :acceptable } else { :late_burn }
+  if not outcome.burns_in_time { return :late_burn }
+  if not engine.limits.allows_peak(outcome.peak_pressure_kpa) { return :pressure }
+  if not engine.limits.allows_exhaust(outcome.exhaust_k) { return :exhaust }
+  :acceptable
 }
 
 // A later spark doesn't always knock less, so a search that skipped candidates could miss some.
@@ -161,6 +173,8 @@ pub fn limit(trials: [Trial]) -> Limit {
     is_peak(trials, at) and match result {
       :knock => peak.verdict == :knock
       :late_burn => peak.verdict == :late_burn
+      :pressure => peak.verdict == :pressure
+      :exhaust => peak.verdict == :exhaust
       :range => peak.is_acceptable() and (at == 0 or at == trials.size - 1)
       :torque_peak => peak.is_acceptable() and 0 < at < trials.size - 1
     }
@@ -173,6 +187,8 @@ pub fn limit(trials: [Trial]) -> Limit {
   match trials[peak].verdict {
     :knock => :knock
     :late_burn => :late_burn
+    :pressure => :pressure
+    :exhaust => :exhaust
     :acceptable => if 0 < peak < trials.size - 1 { :torque_peak } else { :range }
     :too_early => panic("the peak is never too early")
   }

@@ -1,4 +1,5 @@
-import ./samples { full_load, sample_engine }
+import ./limits { Limits }
+import ./samples { boosted_setup, full_load, sample_engine }
 
 // The first trial is at 0 degrees, the next at 1, and so on.
 fn trials_of(rows: [(u8, Verdict)]) -> List<Trial> {
@@ -29,6 +30,8 @@ test "the limit is what rules out the torque peak" {
   expect ranking_of([(1, :acceptable), (3, :knock), (2, :knock)]) == ([0], :knock)
   expect ranking_of([(3, :late_burn), (2, :acceptable), (1, :knock)]) == ([1], :late_burn)
   expect ranking_of([(1, :late_burn), (2, :knock)]) == ([], :knock)
+  expect ranking_of([(1, :acceptable), (3, :pressure), (2, :knock)]) == ([0], :pressure)
+  expect ranking_of([(1, :knock), (3, :exhaust), (2, :pressure)]) == ([], :exhaust)
 }
 
 test "a peak at either end may lie outside the range" {
@@ -87,4 +90,35 @@ test "of two peaks with the same torque, the later spark gives the limit" {
   expect ranking_of([(1, :acceptable), (2, :acceptable), (2, :knock)]) == ([0, 1], :torque_peak)
   expect ranking_of([(2, :late_burn), (2, :knock)]) == ([], :late_burn)
   expect ranking_of([(2, :late_burn), (2, :acceptable), (1, :acceptable)]) == ([1], :late_burn)
+}
+
+// The margin is 0.1, and the limits are 7500 kPa and 1650 K.
+fn verdict_for(
+  knock_integral: F64,
+  burns_in_time: Bool,
+  peak_pressure_kpa: F64,
+  exhaust_k: F64,
+) -> Verdict {
+  outcome = Outcome { torque_nm: 1.0, peak_pressure_kpa, exhaust_k, knock_integral, burns_in_time }
+  judge(boosted_setup.engine, outcome)
+}
+
+test verdict_for {
+  1.0, false, 9000.0, 2000.0        => :knock
+  0.5, false, 9000.0, 2000.0        => :late_burn
+  0.5, true, 9000.0, 2000.0         => :pressure
+  0.5, true, 7000.0, 2000.0         => :exhaust
+  0.5, true, 7500.0, 1650.0         => :acceptable
+  0.5, true, 7500.000000001, 1650.0 => :pressure
+  0.5, true, 7500.0, 1650.000000001 => :exhaust
+}
+
+test "a limit that's left out rules nothing out" {
+  for (limits, verdict) in [
+    (Limits {}, Verdict.acceptable),
+    (Limits { max_peak_kpa: 1.0 }, Verdict.pressure),
+    (Limits { max_exhaust_k: 1.0 }, Verdict.exhaust),
+  ] {
+    expect run_trial(Engine { ..sample_engine, limits }, full_load, 0).verdict == verdict
+  }
 }

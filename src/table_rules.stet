@@ -91,10 +91,18 @@ pub spec fn is_limited_by(
       and match limit {
         :knock => peak.verdict == :knock
         :late_burn => peak.verdict == :late_burn
+        :pressure => peak.verdict == :pressure
+        :exhaust => peak.verdict == :exhaust
         :range => chosen == advance and setup.controller.is_at_end(advance)
         :torque_peak => chosen == advance and not setup.controller.is_at_end(advance)
       }
   }
+}
+
+spec fn keeps_limits(setup: Setup, trial: Trial) -> Bool {
+  limits = setup.engine.limits
+  (if limits.max_peak_kpa is some(max_kpa) { trial.outcome.peak_pressure_kpa <= max_kpa })
+    and (if limits.max_exhaust_k is some(max_k) { trial.outcome.exhaust_k <= max_k })
 }
 
 // All that's promised of one cell, whatever its neighbors hold.
@@ -105,6 +113,7 @@ pub spec fn Cell.is_right(self, setup: Setup) -> Bool {
   is_sound(setup, @point, entry.final)
     and entry.final.outcome.knock_integral <= 1.0 - setup.engine.knock.margin
     and entry.final.outcome.burns_in_time
+    and keeps_limits(setup, entry.final)
     and is_sound(setup, @point, entry.best)
     and has_most_torque(setup, @point, entry.best)
     and gains_from_advance(setup, @point, entry.final)
