@@ -392,3 +392,49 @@ test "the limits don't change a trace, even one that breaks them" with scenarios
     expect ran.exit_code == 0 and ran == run_command("trace plain.json {options}")
   })
 }
+
+test "a sweep names the sparks that only get inside the pressure limit by being early"
+    with scenarios {
+  var setup = copy wide_setup
+  setup.engine.knock.delay.octane = 170.0
+  setup.engine.limits = Limits { max_peak_kpa: 9300.0 }
+  setup.controller = Controller { angle_step_deg: 15, min_advance_deg: -15, max_advance_deg: 75 }
+  stdout = """
+    advance_deg,torque_nm,knock_integral,peak_kpa,exhaust_k,verdict
+    -15,43.202,0.1032,3434,1605.3,acceptable
+    0,48.621,0.2436,5229,1348.3,acceptable
+    15,46.162,0.5764,7765,1118.2,acceptable
+    30,33.757,0.7008,9646,962.5,pressure
+    45,16.173,0.3528,9661,893.0,pressure
+    60,-1.646,0.1097,9207,873.3,too_early
+    75,-17.719,0.0327,9159,871.1,too_early
+
+    """
+  with_setup(setup, () => {
+    expect run_command("sweep engine.json --rpm 500 --kpa 131")
+      == CommandResult { exit_code: 0, stdout }
+  })
+}
+
+test "a cell that's too hot at its torque peak is marked, though an earlier spark is cooler"
+    with scenarios {
+  var setup = Setup { ..wide_setup, speeds_rpm: [3000.0, 6000.0], loads_kpa: [40.0] }
+  setup.engine.limits = Limits { max_exhaust_k: 1545.0 }
+  setup.controller = Controller { angle_step_deg: 3, min_advance_deg: 12, max_advance_deg: 60 }
+  stdout = """
+    Spark advance, in degrees before top dead center
+
+    kPa/rpm  3000    6000
+         40  33 T  none E
+
+    T     at the torque peak
+    E     the angle with the most torque breaks the exhaust limit
+    none  no angle is acceptable
+
+    """
+  stderr = "sparkmap: cells with no acceptable angle: 1; cells left rough: 0\n"
+  with_setup(setup, () => {
+    expect run_command("build engine.json") == CommandResult { exit_code: 1, stdout, stderr }
+    expect run_command("sweep engine.json --rpm 6000 --kpa 40").stdout.contains(",too_early\n")
+  })
+}

@@ -13,6 +13,9 @@ pub type Limit = torque_peak | range | knock | late_burn | pressure | exhaust
 
 pub fn Trial.is_acceptable(self) -> Bool { @verdict == :acceptable }
 
+// The spark could damage the engine.
+pub fn Trial.is_harmful(self) -> Bool { @verdict is :knock | :pressure | :exhaust }
+
 pub fn Trial.torque_nm(self) -> F64 { @outcome.torque_nm }
 
 // Judges one spark by itself. Only a whole sweep can tell that it's too early.
@@ -63,34 +66,34 @@ pub fn run(engine: Engine, point: OperatingPoint, candidates: [Advance]) -> List
 
 // The trial at this position is the one that was run alone, but for the verdict `too_early`.
 pub spec fn is_judged(trials: [Trial], at: Int, alone: Trial) -> Bool {
-  is_too_early = alone.is_acceptable() and has_later_knock(trials, at, alone.torque_nm())
+  is_too_early = alone.is_acceptable() and has_later_harm(trials, at, alone.torque_nm())
   identical(trials[at], if is_too_early { Trial { ..alone, verdict: :too_early } } else { alone })
 }
 
-// A spark later than this position knocks, with at least this much torque.
-spec fn has_later_knock(trials: [Trial], at: Int, torque_nm: F64) -> Bool {
+// A spark later than this position is harmful, with at least this much torque.
+spec fn has_later_harm(trials: [Trial], at: Int, torque_nm: F64) -> Bool {
   any later in 0..at {
-    trials[later].verdict == :knock and trials[later].torque_nm() >= torque_nm
+    trials[later].is_harmful() and trials[later].torque_nm() >= torque_nm
   }
 }
 
 // A spark far past the torque peak can keep the margin, by burning the charge before the piston has
-// squeezed it. That's no way to avoid knock. The trials run from the latest spark to the earliest.
+// squeezed it, and its exhaust is cooler too. That's no way to avoid knock or to get inside a
+// limit. The trials run from the latest spark to the earliest.
 fn rule_out_early(trials: [Trial]) -> List<Trial> {
   claim result.size == trials.size and every at, trial in trials { is_judged(result, at, trial) }
 
-  var judged = List<Trial>(), most_knocking_nm = -F64.infinity()
+  var judged = List<Trial>(), most_harmful_nm = -F64.infinity()
   for trial in trials {
     invariant every later in judged {
-      if later.verdict == :knock { later.torque_nm() <= most_knocking_nm }
+      if later.is_harmful() { later.torque_nm() <= most_harmful_nm }
     }
 
-    invariant most_knocking_nm == -F64.infinity() or any later in judged {
-      later.verdict == :knock and later.torque_nm() == most_knocking_nm
-    }
+    invariant most_harmful_nm == -F64.infinity()
+      or any later in judged { later.is_harmful() and later.torque_nm() == most_harmful_nm }
 
-    if trial.verdict == :knock { most_knocking_nm = max(most_knocking_nm, trial.torque_nm()) }
-    is_too_early = trial.is_acceptable() and trial.torque_nm() <= most_knocking_nm
+    if trial.is_harmful() { most_harmful_nm = max(most_harmful_nm, trial.torque_nm()) }
+    is_too_early = trial.is_acceptable() and trial.torque_nm() <= most_harmful_nm
     judged.push(if is_too_early { Trial { ..trial, verdict: :too_early } } else { trial })
   }
 
@@ -161,7 +164,7 @@ pub spec fn is_peak(trials: [Trial], at: Int) -> Bool {
 
 pub spec fn is_too_early_with_cause(trials: [Trial]) -> Bool {
   every at, trial in trials {
-    if trial.verdict == :too_early { has_later_knock(trials, at, trial.torque_nm()) }
+    if trial.verdict == :too_early { has_later_harm(trials, at, trial.torque_nm()) }
   }
 }
 

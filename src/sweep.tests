@@ -59,16 +59,19 @@ fn verdicts_of(rows: [(u8, Verdict)]) -> List<Verdict> {
   rule_out_early(trials_of(rows)).map(trial => trial.verdict)
 }
 
-test "a spark is too early if any later one knocks with as much torque" {
-  expect verdicts_of([(2, :knock), (2, :acceptable)]) == [:knock, :too_early]
-  expect verdicts_of([(3, :knock), (1, :knock), (2, :acceptable), (4, :acceptable)])
-    == [:knock, :knock, :too_early, :acceptable]
+test "a spark is too early if any later one is harmful with as much torque" {
+  harm = each(Verdict.knock, Verdict.pressure, Verdict.exhaust)
+  expect verdicts_of([(2, harm), (2, :acceptable)]) == [harm, :too_early]
+  expect verdicts_of([(3, harm), (1, :knock), (2, :acceptable), (4, :acceptable)])
+    == [harm, :knock, :too_early, :acceptable]
 }
 
-test "only knock makes a spark too early, and only one that was acceptable" {
+test "only harm makes a spark too early, and only one that was acceptable" {
   expect verdicts_of([(3, :late_burn), (2, :acceptable), (1, :acceptable)])
     == [:late_burn, :acceptable, :acceptable]
   expect verdicts_of([(3, :knock), (2, :late_burn), (1, :knock)]) == [:knock, :late_burn, :knock]
+  expect verdicts_of([(3, :exhaust), (2, :pressure), (1, :exhaust)])
+    == [:exhaust, :pressure, :exhaust]
 }
 
 test "the least gain in torque counts, even below zero" {

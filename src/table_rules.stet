@@ -15,16 +15,16 @@ spec fn is_acceptable(setup: Setup, point: OperatingPoint, advance: Advance) -> 
   setup.controller.can_use(advance)
     and sweep.run_trial(setup.engine, point, advance) returns trial
     and trial.is_acceptable()
-    and beats_later_knock(setup, point, trial)
+    and beats_later_harm(setup, point, trial)
 }
 
-// Each later candidate that breaks the knock margin has less torque.
-spec fn beats_later_knock(setup: Setup, point: OperatingPoint, trial: Trial) -> Bool {
+// Each later candidate that has the verdict `knock`, `pressure` or `exhaust` has less torque.
+spec fn beats_later_harm(setup: Setup, point: OperatingPoint, trial: Trial) -> Bool {
   every advance: Advance {
     if advance < trial.advance
         and setup.controller.can_use(advance)
         and sweep.run_trial(setup.engine, point, advance) returns later
-        and later.verdict == :knock {
+        and later.verdict is :knock | :pressure | :exhaust {
       later.torque_nm() < trial.torque_nm()
     }
   }

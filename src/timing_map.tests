@@ -1,30 +1,53 @@
 import json
 import ./burn { Wiebe }
 import ./cycle_model { modeled_outcome }
-import ./samples { number_spans, rough_setup, small_setup, wide_setup }
+import ./limits { Limits }
+import ./samples { boosted_setup, number_spans, rough_setup, small_setup, wide_setup }
 import ./setup { parse }
 
+data Modeled { advance: Advance, torque_nm: F64, verdict: Str }
+
+// Judges the angles from -6 up, in steps of 3, by the independent model.
+fn modeled_sweep(setup: Setup, point: OperatingPoint) -> List<Modeled> {
+  limits = setup.engine.limits
+  var judged = List<Modeled>()
+  for degrees in -6..=180 by 3 {
+    if Advance(degrees) > setup.controller.max_advance_deg { break }
+    outcome = modeled_outcome(setup.engine, point, F64(degrees))
+    is_too_early = judged.any(later => {
+      later.verdict is "knock" | "pressure" | "exhaust" and later.torque_nm >= outcome.torque_nm
+    })
+
+    rules: List<(Str, Bool)> = [
+      ("knock", outcome.knock_integral > 0.9),
+      ("late_burn", not outcome.burns_in_time),
+      ("pressure", outcome.peak_pressure_kpa > (limits.max_peak_kpa else F64.infinity())),
+      ("exhaust", outcome.exhaust_k > (limits.max_exhaust_k else F64.infinity())),
+      ("too_early", is_too_early),
+    ]
+    verdict = rules.first_where(rule => rule.1)?.0 else "acceptable"
+    judged.push(Modeled { advance: Advance(degrees), torque_nm: outcome.torque_nm, verdict })
+  }
+
+  judged
+}
+
+// These limits are low enough to bind at loads that don't knock.
+fn fragile_setup() -> Setup {
+  var setup = Setup { ..wide_setup, speeds_rpm: [2000.0, 6000.0], loads_kpa: [40.0, 90.0] }
+  setup.engine.limits = Limits { max_peak_kpa: 4000.0, max_exhaust_k: 1545.0 }
+  setup
+}
+
 test "each cell's best choice, or its mark, is what the independent model finds" {
-  var setup = each(small_setup, wide_setup)
+  var setup = each(small_setup, wide_setup, boosted_setup, fragile_setup())
   setup.controller.angle_step_deg = 3
+  setup.controller.min_advance_deg = -6
   for cells in build(setup) {
     for cell in cells {
-      var best: Advance? = none, most_torque = F64.min_value(), knocking_torques = List<F64>()
-      for degrees in -6..=180 by 3 {
-        if Advance(degrees) > setup.controller.max_advance_deg { break }
-        outcome = modeled_outcome(setup.engine, cell.point, F64(degrees))
-        is_acceptable = outcome.knock_integral <= 0.9
-          and outcome.burns_in_time
-          and knocking_torques.all(torque => torque < outcome.torque_nm)
-        if outcome.knock_integral > 0.9 { knocking_torques.push(outcome.torque_nm) }
-        if cell.advance() == Advance(degrees) { expect is_acceptable }
-        if is_acceptable and outcome.torque_nm > most_torque {
-          best = Advance(degrees)
-          most_torque = outcome.torque_nm
-        }
-      }
-
-      expect cell.entry?.best.advance == best
+      acceptable = modeled_sweep(setup, cell.point).filter(trial => trial.verdict == "acceptable")
+      if cell.advance() is some(entry) { expect acceptable.any(trial => trial.advance == entry) }
+      expect cell.entry?.best.advance == acceptable.max_by(trial => trial.torque_nm)?.advance
     }
   }
 }
