@@ -58,8 +58,8 @@ test "the list of cells calls a rough cell rough, and its neighbor ok" with scen
   with_setup(rough_setup(), () => {
     ran = run_command("build engine.json --format cells")
     expect ran.stdout.lines()[1..] == [
-      "1000,100,rough,smoothing,21,38.966,0.8887,3239,1553.9,torque_peak,30,40.106,0.8432,4235,1431.4",
-      "4000,100,ok,torque_peak,15,46.312,0.1906,6139,1509.9,torque_peak,15,46.312,0.1906,6139,1509.9",
+      "1000,100,rough,smoothing,21,38.966,0.8887,3239,1553.9,torque_peak,30,40.106,0.8432,4235,1431.4,knock",
+      "4000,100,ok,torque_peak,15,46.312,0.1906,6139,1509.9,torque_peak,15,46.312,0.1906,6139,1509.9,",
     ]
     expect ran.exit_code == 1 and ran.stderr == rough_warning
   })
@@ -90,7 +90,7 @@ test "a burn that never finishes in time is marked, though it doesn't knock" wit
     expect ran.stdout.contains("\nB     the angle with the most torque is still burning")
     expect ran.exit_code == 1
     expect run_command("build engine.json --format cells").stdout.lines()[1..]
-      == ["6000,30,marked,late_burn,,,,,,late_burn,,,,,"]
+      == ["6000,30,marked,late_burn,,,,,,late_burn,,,,,,late_burn"]
   })
 }
 
@@ -143,10 +143,11 @@ test "the list of cells shows what smoothing gave up" with scenarios {
     expect lines.size == 13
     expect lines[0]
       == "speed_rpm,load_kpa,status,limit,advance_deg,torque_nm,knock_integral,peak_kpa,exhaust_k,"
-        + "best_limit,best_advance_deg,best_torque_nm,best_knock_integral,best_peak_kpa,best_exhaust_k"
-    expect lines[10] == "1000,220,marked,knock,,,,,,knock,,,,,"
+        + "best_limit,best_advance_deg,best_torque_nm,best_knock_integral,best_peak_kpa,best_exhaust_k,"
+        + "held_by"
+    expect lines[10] == "1000,220,marked,knock,,,,,,knock,,,,,,knock"
     expect lines[8]
-      == "3000,130,ok,smoothing,9,54.143,0.3326,4436,1687.5,knock,21,58.359,0.7536,6393,1549.8"
+      == "3000,130,ok,smoothing,9,54.143,0.3326,4436,1687.5,knock,21,58.359,0.7536,6393,1549.8,"
   })
 }
 
@@ -218,7 +219,7 @@ test "a fast burn can be too early within an ordinary range" with scenarios {
   setup.controller.max_advance_deg = 42
   with_setup(setup, () => {
     ran = run_command("build engine.json --format cells")
-    expect ran.stdout.lines()[1..] == ["500,130,marked,knock,,,,,,knock,,,,,"]
+    expect ran.stdout.lines()[1..] == ["500,130,marked,knock,,,,,,knock,,,,,,knock"]
     expect ran.exit_code == 1
   })
 }
@@ -436,5 +437,35 @@ test "a cell that's too hot at its torque peak is marked, though an earlier spar
   with_setup(setup, () => {
     expect run_command("build engine.json") == CommandResult { exit_code: 1, stdout, stderr }
     expect run_command("sweep engine.json --rpm 6000 --kpa 40").stdout.contains(",too_early\n")
+  })
+}
+
+test "the list of cells says what holds each marked or rough cell" with scenarios {
+  setup = Setup { ..boosted_setup, speeds_rpm: [1000.0, 2000.0, 6000.0], loads_kpa: [160.0, 200.0] }
+  stdout = """
+    speed_rpm,load_kpa,status,limit,advance_deg,torque_nm,knock_integral,peak_kpa,exhaust_k,best_limit,best_advance_deg,best_torque_nm,best_knock_integral,best_peak_kpa,best_exhaust_k,held_by
+    1000,160,ok,knock,-4.5,60.962,0.8569,5077,1631.8,knock,-4.5,60.962,0.8569,5077,1631.8,
+    2000,160,rough,smoothing,6.0,66.812,0.7145,5869,1636.7,knock,9.0,68.355,0.8805,6432,1597.1,exhaust
+    6000,160,rough,smoothing,22.5,72.244,0.4809,7044,1640.1,pressure,24.0,72.796,0.5308,7369,1626.4,exhaust
+    1000,200,marked,knock,,,,,,knock,,,,,,knock+exhaust
+    2000,200,marked,knock,,,,,,knock,,,,,,knock+exhaust
+    6000,200,marked,knock,,,,,,knock,,,,,,knock+pressure+exhaust
+
+    """
+  stderr = "sparkmap: cells with no acceptable angle: 3; cells left rough: 2\n"
+  with_setup(setup, () => {
+    expect run_command("build engine.json --format cells")
+      == CommandResult { exit_code: 1, stdout, stderr }
+  })
+}
+
+test "a rough cell isn't held by the faults of earlier sparks" with scenarios {
+  var setup = Setup { ..boosted_setup, speeds_rpm: [1000.0, 6000.0], loads_kpa: [160.0] }
+  setup.controller.min_advance_deg = -90
+  with_setup(setup, () => {
+    sweep = run_command("sweep engine.json --rpm 6000 --kpa 160").stdout
+    expect sweep.contains(",pressure\n") and sweep.contains(",knock\n")
+    line = run_command("build engine.json --format cells").stdout.lines()[2]
+    expect line.starts_with("6000,160,rough,") and line.ends_with(",late_burn+exhaust")
   })
 }

@@ -136,6 +136,7 @@ pub fn cells_csv(setup: Setup, cells: Grid<Cell>) -> Text {
   heading.extend(trial_columns)
   heading.push("best_limit")
   heading.append(trial_columns.map(name => "best_{name}"))
+  heading.push("held_by")
 
   var rows: Grid<Text> = [heading]
   for row in cells { rows.append(row.map(cell => cell_fields(setup, cell))) }
@@ -159,7 +160,15 @@ fn cell_fields(setup: Setup, cell: Cell) -> List<Text> {
   fields.append(cell.entry.map(entry => trial_fields(setup, entry.final)) else blanks)
   fields.push(cell.limit.name)
   fields.append(cell.entry.map(entry => trial_fields(setup, entry.best)) else blanks)
+  fields.push(held_by(cell))
   fields
+}
+
+// Why a marked cell has no entry, or a rough one can't be delayed further.
+fn held_by(cell: Cell) -> Text {
+  if cell.entry is some(entry) and not entry.is_rough { return "" }
+  if cell.later_faults.is_empty() { return "range" }
+  cell.later_faults.map(fault => fault.name).join("+")
 }
 
 pub fn sweep_csv(setup: Setup, trials: [Trial]) -> Text {

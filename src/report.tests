@@ -1,5 +1,5 @@
 import ./controller { Degrees }
-import ./samples { full_load }
+import ./samples { full_load, sample_engine }
 
 expect angle_text(30, 10) == "30"
 expect angle_text(0, 1) == "0"
@@ -28,6 +28,13 @@ test "a printed angle reads back exactly" (near: Advance, step: AngleStep) {
 
 test "the limits' lines in the legend come after the late burn's" {
   limits: List<sweep.Limit> = [:range, :exhaust, :pressure, :late_burn, :knock, :torque_peak]
-  cells = limits.map(limit => Cell { point: full_load, limit, entry: none })
+  cells = limits.map(limit => Cell { point: full_load, limit, entry: none, later_faults: [] })
   expect legend([cells]).lines().map(line => line[..1]).join("") == "TKBPERn"
+}
+
+// No built table has such a cell, since the latest angle of all is never ahead of a neighbor's.
+test "a rough cell with no later candidate is held by the range" {
+  trial = sweep.run_trial(sample_engine, full_load, 0)
+  entry = timing_map.Entry { final: trial, best: trial, is_rough: true }
+  expect held_by(Cell { point: full_load, limit: :range, entry, later_faults: [] }) == "range"
 }

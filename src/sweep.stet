@@ -196,3 +196,13 @@ pub fn limit(trials: [Trial]) -> Limit {
     :too_early => panic("the peak is never too early")
   }
 }
+
+// The verdicts that a spark can earn by itself, in the order that they're judged.
+const faults: List<Verdict> = [:knock, :late_burn, :pressure, :exhaust]
+
+// The faults of the sparks that are later than every acceptable one. If none is acceptable, that's
+// all of the sparks.
+pub fn later_faults(trials: [Trial]) -> List<Verdict> {
+  latest = trials.find_where(trial => trial.is_acceptable()) else trials.size
+  faults.filter(fault => trials[..latest].any(trial => trial.verdict == fault))
+}

@@ -125,3 +125,17 @@ test "a limit that's left out rules nothing out" {
     expect run_trial(Engine { ..sample_engine, limits }, full_load, 0).verdict == verdict
   }
 }
+
+fn faults_of(verdicts: [Verdict]) -> List<Verdict> {
+  later_faults(trials_of(verdicts.map(verdict => (u8(0), verdict))))
+}
+
+test "faults are listed once each, in the order that they're judged" {
+  expect faults_of([:exhaust, :pressure, :too_early, :exhaust, :late_burn, :knock])
+    == [:knock, :late_burn, :pressure, :exhaust]
+}
+
+test "only the faults of sparks later than every acceptable one are listed" {
+  expect faults_of([:exhaust, :acceptable, :pressure, :acceptable, :knock]) == [:exhaust]
+  expect faults_of([:acceptable, :knock]).is_empty()
+}

@@ -7,12 +7,14 @@ import ./controller { Advance }
 import ./quantities { OperatingPoint, Positive }
 import ./setup { Setup }
 import ./smoothing { Grid, Jump, Ladder }
-import ./sweep { Limit, Trial }
+import ./sweep { Limit, Trial, Verdict }
 
 pub data Cell {
   point: OperatingPoint,
   limit: Limit,   // What limited the best choice, before any smoothing.
   entry: Entry?,  // A marked cell has none.
+  // What rules out the sparks that are later than every acceptable one.
+  later_faults: List<Verdict>,
 }
 
 pub data Entry {
@@ -147,7 +149,12 @@ fn finish_row(setup: Setup, surveys: [Survey], advances: Grid<Advance?>, row: Si
 }
 
 // What one cell's sweep found.
-type Survey { point: OperatingPoint, limit: Limit, choices: List<Trial> }
+type Survey {
+  point: OperatingPoint,
+  limit: Limit,
+  choices: List<Trial>,
+  later_faults: List<Verdict>,
+}
 
 spec fn Survey.is_right(self, setup: Setup) -> Bool {
   opaque
@@ -212,7 +219,7 @@ fn survey(setup: Setup, point: OperatingPoint) -> Survey {
   }
 
   prove is_limited_by(setup, point, choices.last()?.advance, limit)
-  found = Survey { point, limit, choices }
+  found = Survey { point, limit, choices, later_faults: sweep.later_faults(trials) }
   prove found.is_right(setup)
   proof offers_are_complete(setup, found)
   found
@@ -257,7 +264,8 @@ fn Survey.finish(self, setup: Setup, smoothed: Advance?, is_rough: Bool) -> Cell
     result.advance() == smoothed and result.is_rough() == (is_rough and smoothed is not none)
   }
 
-  advance = smoothed else return Cell { point: @point, limit: @limit, entry: none }
+  advance = smoothed
+    else return Cell { point: @point, limit: @limit, entry: none, later_faults: @later_faults }
   final = sweep.run_trial(setup.engine, @point, advance)
 
   // The promise doesn't rest on the test below, which is a last defense.
@@ -271,5 +279,10 @@ fn Survey.finish(self, setup: Setup, smoothed: Advance?, is_rough: Bool) -> Cell
     if improves_on(setup, @point, other, advance) { advance < best.advance }
   }
 
-  Cell { point: @point, limit: @limit, entry: Entry { final, best, is_rough } }
+  Cell {
+    point: @point,
+    limit: @limit,
+    entry: Entry { final, best, is_rough },
+    later_faults: @later_faults,
+  }
 }

@@ -39,15 +39,22 @@ fn fragile_setup() -> Setup {
   setup
 }
 
-test "each cell's best choice, or its mark, is what the independent model finds" {
+test "each cell's best choice, its mark and what holds it are what the independent model finds" {
   var setup = each(small_setup, wide_setup, boosted_setup, fragile_setup())
   setup.controller.angle_step_deg = 3
   setup.controller.min_advance_deg = -6
   for cells in build(setup) {
     for cell in cells {
-      acceptable = modeled_sweep(setup, cell.point).filter(trial => trial.verdict == "acceptable")
+      trials = modeled_sweep(setup, cell.point)
+      acceptable = trials.filter(trial => trial.verdict == "acceptable")
       if cell.advance() is some(entry) { expect acceptable.any(trial => trial.advance == entry) }
       expect cell.entry?.best.advance == acceptable.max_by(trial => trial.torque_nm)?.advance
+
+      if cell.entry is some(entry) and not entry.is_rough { continue }
+      later = trials.filter(trial => trial.advance < (cell.advance() else 180))
+      names: List<Str> = ["knock", "late_burn", "pressure", "exhaust"]
+      expect cell.later_faults.map(fault => fault.name)
+        == names.filter(name => later.any(trial => trial.verdict == name))
     }
   }
 }
