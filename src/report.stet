@@ -153,6 +153,8 @@ fn cell_fields(setup: Setup, cell: Cell) -> List<Text> {
     }
   }
 
+  claim result.last() is some(last) and last == held_by(cell)
+
   status = if cell.entry is none { "marked" } else if cell.is_rough() { "rough" } else { "ok" }
   blanks = List.filled(trial_columns.size, Text(""))
   var fields: List<Text> = ["{cell.point.speed_rpm}", "{cell.point.load_kpa}", status]
@@ -166,6 +168,12 @@ fn cell_fields(setup: Setup, cell: Cell) -> List<Text> {
 
 // Why a marked cell has no entry, or a rough one can't be delayed further.
 fn held_by(cell: Cell) -> Text {
+  claim if cell.is_ready() { result == "" }
+  claim if not cell.is_ready() and cell.later_faults.is_empty() { result == "range" }
+  claim if not cell.is_ready() and not cell.later_faults.is_empty() {
+    result == cell.later_faults.map(fault => fault.name).join("+")
+  }
+
   if cell.entry is some(entry) and not entry.is_rough { return "" }
   if cell.later_faults.is_empty() { return "range" }
   cell.later_faults.map(fault => fault.name).join("+")

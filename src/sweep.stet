@@ -200,9 +200,26 @@ pub fn limit(trials: [Trial]) -> Limit {
 // The verdicts that a spark can earn by itself, in the order that they're judged.
 const faults: List<Verdict> = [:knock, :late_burn, :pressure, :exhaust]
 
+pub spec fn are_later_faults(trials: [Trial], listed: [Verdict]) -> Bool {
+  opaque
+  every fault: Verdict {
+    is_found = any at, trial in trials {
+      trial.verdict == fault and every later in 0..at { not trials[later].is_acceptable() }
+    }
+
+    listed.has(fault) == (fault is not (:acceptable | :too_early) and is_found)
+  }
+}
+
 // The faults of the sparks that are later than every acceptable one. If none is acceptable, that's
 // all of the sparks.
 pub fn later_faults(trials: [Trial]) -> List<Verdict> {
+  claim every at in 0..result.size {
+    every before in 0..at { Int(result[before]) < Int(result[at]) }
+  }
+
+  claim are_later_faults(trials, result)
+
   latest = trials.find_where(trial => trial.is_acceptable()) else trials.size
   faults.filter(fault => trials[..latest].any(trial => trial.verdict == fault))
 }

@@ -48,3 +48,48 @@ proof fn smoothed_is_offered(
     }
   }
 }
+
+proof fn faults_are_complete(
+  setup: Setup,
+  point: OperatingPoint,
+  trials: [Trial],
+  latest: Advance?,
+  faults: [Verdict],
+) {
+  require not trials.is_empty() and sweep.is_in_order(trials)
+  require sweep.is_too_early_with_cause(trials) and has_every_verdict(setup, point, trials)
+  require sweep.are_later_faults(trials, faults)
+  require if latest is some(chosen) {
+    any trial in trials { trial.is_acceptable() and trial.advance == chosen }
+  }
+
+  require every trial in trials {
+    if trial.is_acceptable() { latest is some(chosen) and chosen <= trial.advance }
+  }
+
+  claim is_held_by(setup, point, latest, faults)
+
+  prove every at, trial in trials {
+    is_later(setup, latest, trial.advance)
+      == every later in 0..=at { not trials[later].is_acceptable() }
+  }
+
+  prove every verdict: Verdict {
+    if faults.has(verdict) { has_later_verdict(setup, point, latest, verdict) }
+  }
+
+  prove every verdict: Verdict {
+    if verdict is not (:acceptable | :too_early)
+        and has_later_verdict(setup, point, latest, verdict) {
+      faults.has(verdict)
+    }
+  }
+
+  // The latest candidate of all is never too early, so it has a fault unless it's the entry.
+  prove trials[0].verdict != :too_early
+  prove if is_later(setup, latest, trials[0].advance) { faults.has(trials[0].verdict) }
+  prove if not faults.is_empty() { faults.has(faults[0]) }
+  prove every advance: Advance {
+    if is_later(setup, latest, advance) { is_later(setup, latest, trials[0].advance) }
+  }
+}

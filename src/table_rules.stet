@@ -109,6 +109,7 @@ spec fn keeps_limits(setup: Setup, trial: Trial) -> Bool {
 pub spec fn Cell.is_right(self, setup: Setup) -> Bool {
   opaque
   if not is_limited_by(setup, @point, @entry?.best.advance, @limit) { return false }
+  if not @is_ready() and not is_held_by(setup, @point, @advance(), @later_faults) { return false }
   entry = @entry else return every advance: Advance { not is_acceptable(setup, @point, advance) }
   is_sound(setup, @point, entry.final)
     and entry.final.outcome.knock_integral <= 1.0 - setup.engine.knock.margin
@@ -254,4 +255,37 @@ spec fn can_simulate_row(setup: Setup, load_kpa: Positive) -> Bool {
   every speed_rpm in setup.speeds_rpm {
     can_simulate(setup, OperatingPoint { speed_rpm, load_kpa })
   }
+}
+
+// A candidate that's later than the entry. With no entry, every candidate is.
+spec fn is_later(setup: Setup, entry: Advance?, advance: Advance) -> Bool {
+  setup.controller.can_use(advance) and if entry is some(chosen) { advance < chosen }
+}
+
+spec fn has_later_verdict(
+  setup: Setup,
+  point: OperatingPoint,
+  entry: Advance?,
+  verdict: Verdict,
+) -> Bool {
+  any advance: Advance {
+    is_later(setup, entry, advance)
+      and sweep.run_trial(setup.engine, point, advance) returns later
+      and later.verdict == verdict
+  }
+}
+
+// The list has the faults of the later candidates and no others, and is only empty if there's no
+// such candidate.
+spec fn is_held_by(
+  setup: Setup,
+  point: OperatingPoint,
+  entry: Advance?,
+  faults: [Verdict],
+) -> Bool {
+  opaque
+  (every verdict: Verdict {
+    is_fault = verdict is :knock | :late_burn | :pressure | :exhaust
+    faults.has(verdict) == (is_fault and has_later_verdict(setup, point, entry, verdict))
+  }) and faults.is_empty() == every advance: Advance { not is_later(setup, entry, advance) }
 }

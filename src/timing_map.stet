@@ -121,7 +121,20 @@ fn smooth(setup: Setup, surveys: Grid<Survey>) -> Grid<Advance?> {
     if is_offered(setup, surveys, other) { setup.smoothing.is_settled(other, ladders) }
   }
 
-  setup.smoothing.apply(ladders)
+  advances = setup.smoothing.apply(ladders)
+  prove is_offered(setup, surveys, advances)
+  prove every row, cells in surveys {
+    every column, cell in cells {
+      every advance: Advance {
+        if improves_on(setup, cell.point, advance, advances[row][column]) {
+          advances[row][column] is some(entry)
+            and any next in ladders[row][column] { entry < next <= advance }
+        }
+      }
+    }
+  }
+
+  advances
 }
 
 fn finish_row(setup: Setup, surveys: [Survey], advances: Grid<Advance?>, row: Size) -> List<Cell> {
@@ -159,6 +172,7 @@ type Survey {
 spec fn Survey.is_right(self, setup: Setup) -> Bool {
   opaque
   if not is_limited_by(setup, @point, @choices.last()?.advance, @limit) { return false }
+  if not is_held_by(setup, @point, @choices.first()?.advance, @later_faults) { return false }
   best = @choices.last()
     else return every advance: Advance { not is_acceptable(setup, @point, advance) }
   sweep.is_in_order(@choices)
@@ -207,6 +221,14 @@ fn survey(setup: Setup, point: OperatingPoint) -> Survey {
   prove every choice in choices { is_sound(setup, point, choice) }
   prove every choice in choices { gains_from_advance(setup, point, choice) }
   prove every choice in choices { is_worth_using(setup, point, choice.advance) }
+  prove every advance: Advance {
+    if is_acceptable(setup, point, advance)
+        and sweep.run_trial(setup.engine, point, advance) returns other {
+      any choice in choices { sweep.is_as_good(choice, other) }
+    }
+  }
+
+  prove if choices.last() is some(best) { has_most_torque(setup, point, best) }
   limit = sweep.limit(trials)
   prove every at, trial in trials {
     if sweep.is_peak(trials, at) { is_peak(setup, point, trial) }
@@ -219,10 +241,27 @@ fn survey(setup: Setup, point: OperatingPoint) -> Survey {
   }
 
   prove is_limited_by(setup, point, choices.last()?.advance, limit)
-  found = Survey { point, limit, choices, later_faults: sweep.later_faults(trials) }
+  later_faults = sweep.later_faults(trials)
+  proof faults_are_complete(setup, point, trials, choices.first()?.advance, later_faults)
+  found = Survey { point, limit, choices, later_faults }
   prove found.is_right(setup)
   proof offers_are_complete(setup, found)
   found
+}
+
+// The trials are the controller's candidates, and each that's at fault by itself has that verdict.
+spec fn has_every_verdict(setup: Setup, point: OperatingPoint, trials: [Trial]) -> Bool {
+  opaque
+  (every trial in trials {
+    setup.controller.can_use(trial.advance)
+      and sweep.run_trial(setup.engine, point, trial.advance) returns alone
+      and alone.verdict == if trial.verdict == :too_early { :acceptable } else { trial.verdict }
+  })
+    and every advance: Advance {
+      if setup.controller.can_use(advance) {
+        any trial in trials { trial.advance == advance }
+      }
+    }
 }
 
 // The sweep accepts exactly the angles that the table's promises call acceptable.
@@ -230,6 +269,7 @@ fn run_sweep(setup: Setup, point: OperatingPoint) -> List<Trial> {
   claim succeeds == can_simulate(setup, point)
   claim if succeeds { not result.is_empty() and sweep.is_in_order(result) }
   claim if succeeds { sweep.is_too_early_with_cause(result) }
+  claim if succeeds { has_every_verdict(setup, point, result) }
   claim if succeeds {
     every trial in result {
       if trial.is_acceptable() { is_sound(setup, point, trial) }
