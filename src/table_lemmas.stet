@@ -69,15 +69,6 @@ proof fn faults_are_complete(
 
   claim is_held_by(setup, point, latest, faults)
 
-  prove every at, trial in trials {
-    is_later(setup, latest, trial.advance)
-      == every later in 0..=at { not trials[later].is_acceptable() }
-  }
-
-  prove every verdict: Verdict {
-    if faults.has(verdict) { has_later_verdict(setup, point, latest, verdict) }
-  }
-
   prove every verdict: Verdict {
     if verdict is not (:acceptable | :too_early)
         and has_later_verdict(setup, point, latest, verdict) {
@@ -87,8 +78,6 @@ proof fn faults_are_complete(
 
   // The latest candidate of all is never too early, so it has a fault unless it's the entry.
   prove trials[0].verdict != :too_early
-  prove if is_later(setup, latest, trials[0].advance) { faults.has(trials[0].verdict) }
-  prove if not faults.is_empty() { faults.has(faults[0]) }
   prove every advance: Advance {
     if is_later(setup, latest, advance) { is_later(setup, latest, trials[0].advance) }
   }
