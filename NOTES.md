@@ -1,7 +1,13 @@
 # Notes
 
 ## Open questions about the spec
-None.
+- **Should a spark be refused if it only keeps the exhaust limit because its fuel hasn't burned yet?**
+  The exhaust temperature is the gas's as the valve opens, and a burn is in time once
+  `watch_until_burned` has burned. If that's low and the range is very late, a spark can look cool
+  while much of its fuel goes on to burn in the manifold. With examples/boosted.json, a watch of 0.5
+  and a range from -120, the cell at 6000 rpm and 200 kPa gets -94.5, at 1598 K and 1.3 Nm, and is
+  `ok`. With the example's watch of 0.9, it's marked. The alternative is to count the unburned fuel's
+  heat too. That would change what the exhaust temperature means, so it's left as it is.
 
 ## Rules that must always hold
 1. No entry in my table is predicted to knock: each is simulated again at its final angle, and keeps

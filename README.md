@@ -2,8 +2,9 @@
 
 Builds a draft ignition table for one engine cylinder, to start from before a test bench is booked.
 It simulates compression and combustion for every speed, load and spark angle, picks the angle with
-the most torque that keeps clear of predicted knock, smooths the table, and says what limited each
-cell. The prediction is only as good as your constants, so confirm the table on the bench.
+the most torque that keeps clear of predicted knock and inside your pressure and exhaust limits,
+smooths the table, and says what limited each cell. The prediction is only as good as your constants,
+so confirm the table on the bench.
 
 ## Running it
 Build it with `stet build -o tmp/sparkmap`. Then:
@@ -24,11 +25,19 @@ Build it with `stet build -o tmp/sparkmap`. Then:
     R  at the end of the controller's range
     S  delayed by smoothing
 
-An angle that the controller can use is *acceptable*, unless `sweep` gives it one of these verdicts:
+An angle that the controller can use is *acceptable*, unless `sweep` gives it one of these verdicts. It
+gets the first that applies:
 - `knock`: it breaks the knock margin.
 - `late_burn`: unburned gas is left when the exhaust valve opens. `B` means that this limited a cell.
-- `too_early`: a later candidate breaks the knock margin and has at least as much torque. So no spark
-  is advanced past the torque peak to get away from knock.
+- `pressure`: its peak pressure is above your limit. The letter is `P`.
+- `exhaust`: its exhaust temperature is above your limit. The letter is `E`.
+- `too_early`: a later candidate with the verdict `knock`, `pressure` or `exhaust` has at least as
+  much torque. So no spark is advanced past the torque peak to get away from those.
+
+**The controller's range must start later than the torque peak, with steps fine enough to find it,**
+or a spark far past the peak can pass. Only the controller's own angles are judged, for knock and for
+the limits alike. With a range of 62 to 75, the example's engine at 500 rpm and 130 kPa gets
+`62.25 R`, whose torque is negative.
 
 A cell with no acceptable angle reads `none`. A `!` flags a *rough* cell, which is too far ahead of a
 neighbor but has no later acceptable angle.
@@ -43,8 +52,50 @@ These print CSV:
 The exit code is 1 if the table was printed but has a marked or rough cell, 2 for bad input, and 3
 if the results couldn't be written, as to a full disk or a closed pipe.
 
+## Pressure and exhaust limits
+[examples/boosted.json](examples/boosted.json) is the same engine under boost, with both limits:
+
+    {
+      "engine": {
+        ...
+        "limits": { "max_peak_kpa": 7500, "max_exhaust_k": 1650 }
+      },
+      "controller": { "angle_step_deg": 1.5, "min_advance_deg": -15, "max_advance_deg": 48 },
+      "smoothing": { "max_speed_jump_deg": 9, "max_load_jump_deg": 12 },
+      "speeds_rpm": [1000, 2000, 4000, 6000],
+      "loads_kpa": [90, 120, 160, 200]
+    }
+
+Its table has marked and rough cells:
+
+    $ tmp/sparkmap build examples/boosted.json
+    Spark advance, in degrees before top dead center
+
+    kPa/rpm    1000    2000     4000    6000
+         90  12.0 K  21.0 S   30.0 S  36.0 T
+        120   4.5 K  13.5 S   22.5 S  31.5 S
+        160  -4.5 K  !6.0 S  !16.5 S  24.0 P
+        200  none K  none K   none K  none K
+
+    T     at the torque peak
+    K     the angle with the most torque breaks the knock margin
+    P     the angle with the most torque breaks the pressure limit
+    S     delayed by smoothing
+    none  no angle is acceptable
+    !     rough: too far ahead of a neighbor, but no later angle is acceptable
+
+**The exhaust temperature is inside the cylinder, so it isn't what a probe in the manifold reads.**
+It's the gas's temperature as the exhaust valve opens, which is the last `temperature_k` of a trace.
+`sweep` and `--format cells` show it as `exhaust_k`, with or without limits. It leaves out any fuel
+that has yet to burn, so a spark that's very late can look cool if `watch_until_burned` is low.
+
+The last column of `--format cells` is `held_by`. It lists which of `knock`, `late_burn`, `pressure`
+and `exhaust` a marked cell's candidates have, such as `knock+exhaust` at 1000 rpm and 200 kPa above.
+For a rough cell, it lists those of the candidates later than its entry, or reads `range` if there are
+no such candidates. Both rough cells above are held by `exhaust`. For an `ok` cell, it's empty.
+
 ## The setup file
-Start from [examples/engine.json](examples/engine.json). Every field is required.
+Start from [examples/engine.json](examples/engine.json). Every field is required, except the limits.
 
 | Part | What it means |
 |-|-|
@@ -55,6 +106,7 @@ Start from [examples/engine.json](examples/engine.json). Every field is required
 | `heat_loss` | Woschni's h = `scale` × bore^−0.2 × p^0.8 × T^−0.55 × w^0.8, in m, kPa, K and m/s. `c1` and `c2` are his constants for the gas speed w. |
 | `knock.delay` | τ = `scale_ms` × (`octane` / 100)^`octane_exponent` × (p / `reference_kpa`)^−`pressure_exponent` × exp(`activation_k` / T), where T is that of the unburned gas. The example has Douaud and Eyzat's constants. |
 | `knock` | ∫ dt / τ runs until the fraction `watch_until_burned` has burned, when the unburned gas counts as gone. Knock is predicted at 1, and the integral may be at most 1 − `margin`. |
+| `limits` | `max_peak_kpa` and `max_exhaust_k`, each above 0. Either may be left out, or the whole part, and then rules nothing out. |
 | `controller` | Its angle step and range. Every multiple of the step in that range is tried. A negative advance is after top dead center. |
 | `smoothing` | How far apart entries may be, at neighboring speeds and at neighboring loads. 360 turns it off. |
 | `speeds_rpm`, `loads_kpa` | The table's axes, rising. Load is the absolute pressure in the cylinder as the intake closes. |
@@ -66,9 +118,10 @@ out pumping and friction. On four cores, a 16 × 16 table with 65 angles takes a
 ## What's proved, and what's tested
 These are proved of every table that's built, taking the simulation's numbers as given:
 - Every entry is a whole multiple of the step, inside the controller's range.
-- Every entry is simulated again at its final angle, where it keeps the knock margin and its burn
-  ends in time. Each run also checks that result.
-- No entry fires earlier than a knocking candidate that has as much torque or more.
+- Every entry is simulated again at its final angle, where it keeps the knock margin and each limit
+  that you gave, and its burn ends in time. That includes rough cells. Each run also checks that result.
+- No entry fires earlier than a candidate that has the verdict `knock`, `pressure` or `exhaust`, and
+  as much torque or more.
 - Every entry has more torque than each later candidate whose burn ends in time.
 - A cell's best choice has the most torque of its acceptable angles, and its entry is never earlier.
 - A cell is marked exactly when it has no acceptable angle.
@@ -80,8 +133,12 @@ These are proved of every table that's built, taking the simulation's numbers as
   spark in any cell.
 - A cell's letter is true, as is its `limit` in `--format cells`. It's `S` exactly when an acceptable
   angle has more torque than the entry. Otherwise it describes the candidate with the most torque,
-  or the latest of them in a tie. That one knocks (`K`), or burns late (`B`), or is the entry, at an
-  end of the range (`R`) or inside it (`T`).
+  or the latest of them in a tie. That one has the verdict `knock` (`K`), `late_burn` (`B`),
+  `pressure` (`P`) or `exhaust` (`E`), or else is the entry, at an end of the range (`R`) or inside it
+  (`T`).
+- A cell's `held_by` names each of those four verdicts that its candidates have, and no other. For a
+  rough cell, that's the candidates later than its entry, and it reads `range` exactly when there are
+  none. For an `ok` cell, it's empty.
 - A cell's `status` is true, a rough cell has its `!`, and there's a warning exactly when some cell is
   marked or rough.
 
@@ -89,12 +146,14 @@ It's also proved that a valid setup is refused a table exactly when one of its s
 overflow, and that a command's exit code is 2 if it fails, 3 if its results are lost, and otherwise 1
 with a warning or 0 without. The proofs cover runs that finish. They don't rule out a crash.
 
-Of what's printed, the proofs cover only each cell's letter, `limit` and `status`, and a rough cell's
-`!`. That a cell is printed with its own angle, or with `none` if it's marked, is only tested. So are
-the other numbers, that no other cell has a `!`, the layout and the legend, reading the command line
-and the setup, and what counts as an overflow.
+Of what's printed, the proofs cover only each cell's letter, `limit`, `status` and `held_by`, and a
+rough cell's `!`. That a cell is printed with its own angle, or with `none` if it's marked, is only
+tested. So are the other numbers, that no other cell has a `!`, that `held_by` is in order with no
+repeats, the layout and the legend, reading the command line and the setup with its limits, and what
+counts as an overflow.
 
-The physics is only tested: against the Otto cycle, worked examples, and a separate Runge-Kutta
-solution of the same equations. That agrees to 0.1% over a wide range of engines, with Wiebe burns
-(`a` from 1 to 100, `m` from 1 to 4) and with measured curves of up to 400 points, smooth or jagged.
-Nothing has been compared with a real engine.
+The physics is only tested, and that includes the peak pressure and the exhaust temperature: against
+the Otto cycle, worked examples, and a separate Runge-Kutta solution of the same equations. That
+agrees to 0.1% over a wide range of engines, with Wiebe burns (`a` from 1 to 100, `m` from 1 to 4)
+and with measured curves of up to 400 points, smooth or jagged. Nothing has been compared with a
+real engine.
