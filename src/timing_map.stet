@@ -81,6 +81,13 @@ fn survey_row(setup: Setup, load_kpa: Positive) -> List<Survey> {
   claim succeeds == can_simulate_row(setup, load_kpa)
   claim if succeeds { is_surveyed(setup, load_kpa, result) }
 
+  // This lets the prover go from one cell's failure to the whole row's.
+  prove every speed_rpm in setup.speeds_rpm {
+    if can_simulate_row(setup, load_kpa) {
+      can_simulate(setup, OperatingPoint { speed_rpm, load_kpa })
+    }
+  }
+
   parallel.map(setup.speeds_rpm, speed_rpm => survey(setup, OperatingPoint { speed_rpm, load_kpa }))
 }
 
