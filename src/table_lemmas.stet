@@ -78,7 +78,4 @@ proof fn faults_are_complete(
 
   // The latest candidate of all is never too early, so it has a fault unless it's the entry.
   prove trials[0].verdict != :too_early
-  prove every advance: Advance {
-    if is_later(setup, latest, advance) { is_later(setup, latest, trials[0].advance) }
-  }
 }
