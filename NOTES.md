@@ -1,13 +1,12 @@
 # Notes
 
 ## Open questions about the spec
-- **Should a spark be refused if it only keeps the exhaust limit because its fuel hasn't burned yet?**
-  The exhaust temperature is the gas's as the valve opens, and a burn is in time once
-  `watch_until_burned` has burned. If that's low and the range is very late, a spark can look cool
-  while much of its fuel goes on to burn in the manifold. With examples/boosted.json, a watch of 0.5
-  and a range from -120, the cell at 6000 rpm and 200 kPa gets -94.5, at 1598 K and 1.3 Nm, and is
-  `ok`. With the example's watch of 0.9, it's marked. The alternative is to count the unburned fuel's
-  heat too. That would change what the exhaust temperature means, so it's left as it is.
+- **What should `--retard` do where the angle that it asks for isn't acceptable?** That angle may be
+  outside the controller's range, too hot, still burning or knocking. Rules 1, 2 and 8 to 11 outrank
+  the option, and rule 4 forbids marking the cell, so it does what smoothing does: the entry goes
+  further, to an acceptable angle, or else stops at its latest acceptable one. So **some entries can
+  be delayed by less than you asked, or not at all.** With examples/boosted.json and `--retard 3`,
+  none of the entries at 160 kPa gets the whole delay. The alternative is to refuse such a table.
 
 ## Rules that must always hold
 1. No entry in my table is predicted to knock: each is simulated again at its final angle, and keeps
@@ -17,7 +16,7 @@
 4. A cell is marked exactly when it has no acceptable angle, and it never gets a number from its
    neighbors.
 5. I give up no torque without a reason: a cell's best choice has the most torque of its acceptable
-   angles, and smoothing delays it no more than it must.
+   angles, and smoothing delays it no more than it must. My asking for `--retard` is reason enough.
 6. Neighboring entries differ by no more than I allowed, or else I'm told.
 7. The reason given for a cell is the one that limited it. What its letter and `held_by` tell me is
    true, and `held_by` leaves nothing out.
@@ -28,6 +27,8 @@
     pressure limit and the exhaust limit, rough cells too.
 11. No entry gets inside a limit by firing earlier than a candidate with the verdict `pressure` or
     `exhaust` and as much torque or more.
+12. `--retard` never makes a spark earlier, and never changes a cell's best choice.
+13. `--retard 0` gives the same answers as leaving the option out.
 
 ## Other rules
 - Only the controller's own angles are judged, for knock and for the limits alike. No angle outside
@@ -35,9 +36,17 @@
 - Nothing but rules 8 and 11 rules out an angle for being early. One that's past the torque peak only
   so that the burn ends in time is acceptable. Low torque rules nothing out.
 - Peak pressure and exhaust temperature are compared unrounded, and one exactly at its limit keeps it.
+- The exhaust temperature is the gas's own, with nothing added for fuel that has yet to burn.
 - A limit that's left out rules nothing out. One that's `null` is refused, like any other field.
 - If smoothing asks for an angle that isn't acceptable, the cell is delayed further, to one that is.
   If there is none, it keeps its latest acceptable angle, and is rough and not marked.
+- `--retard` asks for each entry of the smoothed table, later by DEG rounded up to whole steps. If
+  that angle is acceptable it's taken, even if a later one has more torque. If not, the entry takes
+  the later acceptable angle with the most torque, or if there is none, its latest acceptable angle.
+- The jumps apply to the table that's printed. An entry that `--retard` can't delay in full is rough
+  if that leaves it too far ahead of a neighbor. One that has to go further than was asked takes its
+  neighbors with it, as far as the jumps need.
+- An entry is `D` if `--retard` moved it at all. One that it couldn't move keeps its letter.
 - Load is the absolute pressure in the cylinder as the intake valve closes.
 - The knock delay has one Arrhenius formula. The user gives its constants, and not an expression.
 - The unburned gas exchanges heat with the wall until some of the charge has burned, and not after.
