@@ -9,6 +9,9 @@ pub type Advance = Degrees where -180 <= it <= 180
 
 pub type AngleStep = Degrees where 0.01 <= it <= 180
 
+// How much later than the smoothed table the user wants every spark.
+pub type Retard = Degrees where 0 <= it <= 30
+
 pub data Controller {
   angle_step_deg: AngleStep,
   min_advance_deg: Advance,
@@ -27,6 +30,13 @@ pub spec fn Controller.can_use(self, advance: Degrees) -> Bool {
 // One more step, in one direction or the other, would leave the range.
 pub spec fn Controller.is_at_end(self, advance: Advance) -> Bool {
   advance - @angle_step_deg < @min_advance_deg or advance + @angle_step_deg > @max_advance_deg
+}
+
+// The least whole number of steps that covers the retard.
+pub fn Controller.round_up(self, retard: Retard) -> Degrees {
+  claim result.units % @angle_step_deg.units == 0 and retard <= result < retard + @angle_step_deg
+
+  @angle_step_deg * retard.units.ceil_div(@angle_step_deg.units)
 }
 
 // Every angle that the controller can use, from the latest spark to the earliest.

@@ -35,6 +35,6 @@ test "the limits' lines in the legend come after the late burn's" {
 // No built table has such a cell, since the latest angle of all is never ahead of a neighbor's.
 test "a rough cell with no later candidate is held by the range" {
   trial = sweep.run_trial(sample_engine, full_load, 0)
-  entry = timing_map.Entry { final: trial, best: trial, is_rough: true }
+  entry = timing_map.Entry { final: trial, best: trial, smoothed: 0, is_rough: true }
   expect held_by(Cell { point: full_load, limit: :range, entry, later_faults: [] }) == "range"
 }

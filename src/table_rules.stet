@@ -117,10 +117,12 @@ pub spec fn Cell.is_right(self, setup: Setup) -> Bool {
     and keeps_limits(setup, entry.final)
     and is_sound(setup, @point, entry.best)
     and has_most_torque(setup, @point, entry.best)
-    and gains_from_advance(setup, @point, entry.final)
+    and (if entry.final.advance == entry.smoothed {
+      gains_from_advance(setup, @point, entry.final)
+    })
     and gains_from_advance(setup, @point, entry.best)
     and entry.is_delayed() == @gives_up_torque(setup)
-    and entry.final.advance <= entry.best.advance
+    and entry.final.advance <= entry.smoothed <= entry.best.advance
     and if entry.is_rough { has_nothing_later(setup, @point, entry.final.advance) }
 }
 
@@ -157,6 +159,11 @@ spec fn advances_of(cells: Grid<Cell>) -> Grid<Advance?> {
   cells.map(row => row.map(cell => cell.advance()))
 }
 
+// The table as it would be with no retard.
+spec fn smoothed_of(cells: Grid<Cell>) -> Grid<Advance?> {
+  cells.map(row => row.map(cell => cell.smoothed()))
+}
+
 spec fn flags_only_rough(setup: Setup, cells: Grid<Cell>) -> Bool {
   every row in 0..cells.size {
     every column, cell in cells[row] {
@@ -190,8 +197,8 @@ spec fn wastes_no_torque(setup: Setup, cells: Grid<Cell>) -> Bool {
   every row in 0..cells.size {
     every column, cell in cells[row] {
       every advance: Advance {
-        if improves_on(setup, cell.point, advance, cell.advance()) {
-          setup.smoothing.is_too_far_ahead(advances_of(cells), row, column, advance)
+        if improves_on(setup, cell.point, advance, cell.smoothed()) {
+          setup.smoothing.is_too_far_ahead(smoothed_of(cells), row, column, advance)
         }
       }
     }
@@ -229,7 +236,7 @@ spec fn is_smoothed(setup: Setup, cells: Grid<Cell>, entries: Grid<Advance?>) ->
 
 // Neighbors could excuse each other's delay, so the table is also compared with every other one.
 spec fn delays_least(setup: Setup, cells: Grid<Cell>) -> Bool {
-  is_smoothed(setup, cells, advances_of(cells)) and every other: Grid<Advance?> {
+  is_smoothed(setup, cells, smoothed_of(cells)) and every other: Grid<Advance?> {
     if is_smoothed(setup, cells, other) { is_no_earlier(other, cells) }
   }
 }
@@ -238,7 +245,7 @@ spec fn is_no_earlier(other: Grid<Advance?>, cells: Grid<Cell>) -> Bool {
   every row, entries in other {
     every column, entry in entries {
       if entry is some(theirs) {
-        cells.get(row)?.get(column)?.advance() is some(ours) and theirs <= ours
+        cells.get(row)?.get(column)?.smoothed() is some(ours) and theirs <= ours
       }
     }
   }

@@ -1,9 +1,9 @@
-// Builds the ignition table: sweeps every cell, smooths the best choices, and simulates each final
-// entry again.
+// Builds the ignition table: sweeps every cell, smooths the best choices, holds them back by any
+// retard, and simulates each final entry again.
 part table_rules, table_lemmas
 
 import parallel
-import ./controller { Advance }
+import ./controller { Advance, Degrees, Retard }
 import ./quantities { OperatingPoint, Positive }
 import ./setup { Setup }
 import ./smoothing { Grid, Jump, Ladder }
@@ -20,16 +20,19 @@ pub data Cell {
 pub data Entry {
   final: Trial,
   best: Trial,
-  is_rough: Bool,  // It's too far ahead of a neighbor, and has no later angle that's acceptable.
+  smoothed: Advance,  // Where the entry would be with no retard.
+  is_rough: Bool,     // It's too far ahead of a neighbor, and has no later angle that's acceptable.
 }
 
 pub fn Cell.advance(self) -> Advance? { @entry?.final.advance }
+
+pub fn Cell.smoothed(self) -> Advance? { @entry?.smoothed }
 
 pub fn Cell.is_rough(self) -> Bool { @entry is some(entry) and entry.is_rough }
 
 pub fn Entry.is_delayed(self) -> Bool { @final.advance < @best.advance }
 
-pub fn build(setup: Setup) -> Grid<Cell> {
+pub fn build(setup: Setup, retard: Retard = 0) -> Grid<Cell> {
   claim succeeds == every load_kpa in setup.loads_kpa { can_simulate_row(setup, load_kpa) }
   claim if succeeds { has_right_cells(setup, result) }
   claim if succeeds { is_smooth_or_flagged(setup, result) }
@@ -38,11 +41,16 @@ pub fn build(setup: Setup) -> Grid<Cell> {
   claim if succeeds { delays_least(setup, result) }
 
   surveys = survey_all(setup)
-  advances = smooth(setup, surveys)
-  cells = List.filled_by(surveys.size, row => finish_row(setup, surveys[row], advances, row))
+  smoothed = smooth(setup, surveys)
+  advances = hold_back(setup, surveys, smoothed, retard)
+  cells = List.filled_by(surveys.size, row => {
+    finish_row(setup, surveys[row], smoothed[row], advances, row)
+  })
+
   prove every row in 0..cells.size {
     cells[row].size == surveys[row].size and every column, cell in cells[row] {
       cell.advance() == advances[row][column]
+        and cell.smoothed() == smoothed[row][column]
         and cell.is_rough() == setup.smoothing.is_rough(advances, row, column)
     }
   }
@@ -54,6 +62,7 @@ pub fn build(setup: Setup) -> Grid<Cell> {
   }
 
   prove identical(advances_of(cells), advances)
+  prove identical(smoothed_of(cells), smoothed)
   cells
 }
 
@@ -144,7 +153,32 @@ fn smooth(setup: Setup, surveys: Grid<Survey>) -> Grid<Advance?> {
   advances
 }
 
-fn finish_row(setup: Setup, surveys: [Survey], advances: Grid<Advance?>, row: Size) -> List<Cell> {
+// Moves each entry later by the retard. One that has to pass over angles that aren't acceptable can
+// leave its neighbors too far ahead, so the table is smoothed again.
+fn hold_back(
+  setup: Setup,
+  surveys: Grid<Survey>,
+  smoothed: Grid<Advance?>,
+  retard: Retard,
+) -> Grid<Advance?> {
+  delay = setup.controller.round_up(retard)
+  ladders: Grid<Ladder> = List.filled_by(surveys.size, row => {
+    List.filled_by(surveys[row].size, column => {
+      advance = smoothed[row][column] else return []
+      surveys[row][column].ladder_up_to(advance - delay)
+    })
+  })
+
+  setup.smoothing.apply(ladders)
+}
+
+fn finish_row(
+  setup: Setup,
+  surveys: [Survey],
+  smoothed: [Advance?],
+  advances: Grid<Advance?>,
+  row: Size,
+) -> List<Cell> {
   proved require row < advances.size and advances[row].size == surveys.size
   proved require every column, cell in surveys {
     cell.is_right(setup)
@@ -164,7 +198,7 @@ fn finish_row(setup: Setup, surveys: [Survey], advances: Grid<Advance?>, row: Si
 
   List.filled_by(surveys.size, column => {
     is_rough = setup.smoothing.is_rough(advances, row, column)
-    surveys[column].finish(setup, advances[row][column], is_rough)
+    surveys[column].finish(setup, smoothed[column], advances[row][column], is_rough)
   })
 }
 
@@ -173,6 +207,7 @@ type Survey {
   point: OperatingPoint,
   limit: Limit,
   choices: List<Trial>,
+  acceptable: List<Advance>,  // A retard may ask for one of these that isn't among the choices.
   later_faults: List<Verdict>,
 }
 
@@ -250,7 +285,8 @@ fn survey(setup: Setup, point: OperatingPoint) -> Survey {
   prove is_limited_by(setup, point, choices.last()?.advance, limit)
   later_faults = sweep.later_faults(trials)
   proof faults_are_complete(setup, point, trials, choices.first()?.advance, later_faults)
-  found = Survey { point, limit, choices, later_faults }
+  acceptable = trials.filter(trial => trial.is_acceptable()).map(trial => trial.advance)
+  found = Survey { point, limit, choices, acceptable, later_faults }
   prove found.is_right(setup)
   proof offers_are_complete(setup, found)
   found
@@ -301,17 +337,26 @@ fn run_sweep(setup: Setup, point: OperatingPoint) -> List<Trial> {
 
 fn Survey.ladder(self) -> Ladder { @choices.map(choice => choice.advance) }
 
-fn Survey.finish(self, setup: Setup, smoothed: Advance?, is_rough: Bool) -> Cell {
+// The choices that are later than the angle asked for, and then that angle if it's acceptable. With
+// none of those, the cell can only take its latest choice.
+fn Survey.ladder_up_to(self, asked: Degrees) -> Ladder {
+  later = @ladder().filter(advance => advance < asked)
+  if @acceptable.first_where(advance => advance == asked) is some(top) { return later + [top] }
+  if later.is_empty() and @choices.first() is some(latest) { return [latest.advance] }
+  later
+}
+
+fn Survey.finish(self, setup: Setup, smoothed: Advance?, held: Advance?, is_rough: Bool) -> Cell {
   proved require @is_right(setup) and @misses_nothing(setup)
-  proved require @offers(smoothed, is_rough)
+  proved require @offers(held, is_rough)
   claim succeeds
-  claim if smoothed is some(entry) { sweep.run_trial(advance: entry) returned _ }
+  claim if held is some(entry) { sweep.run_trial(advance: entry) returned _ }
   claim if succeeds { identical(result.point, @point) and result.is_right(setup) }
   claim if succeeds {
-    result.advance() == smoothed and result.is_rough() == (is_rough and smoothed is not none)
+    result.advance() == held and result.is_rough() == (is_rough and held is not none)
   }
 
-  advance = smoothed
+  (some(before), some(advance)) = (smoothed, held)
     else return Cell { point: @point, limit: @limit, entry: none, later_faults: @later_faults }
   final = sweep.run_trial(setup.engine, @point, advance)
 
@@ -329,7 +374,7 @@ fn Survey.finish(self, setup: Setup, smoothed: Advance?, is_rough: Bool) -> Cell
   Cell {
     point: @point,
     limit: @limit,
-    entry: Entry { final, best, is_rough },
+    entry: Entry { final, best, smoothed: before, is_rough },
     later_faults: @later_faults,
   }
 }

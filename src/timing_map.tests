@@ -114,3 +114,85 @@ test "an extreme constant is refused, overflows or gives finite numbers" {
 
   expect entries > 50
 }
+
+fn entries_of(setup: Setup, retard: Retard) -> Grid<Advance?> {
+  build(setup, retard).map(row => row.map(cell => cell.advance()))
+}
+
+test "a retard moves the smoothed entries by whole steps, and leaves a marked cell alone" {
+  expect entries_of(small_setup, 4) == [[12, 21, 30], [6, 15, 24], [-6, 3, 12], [none, 0, 9]]
+}
+
+test "a retard stops at the end of the controller's range" {
+  expect entries_of(small_setup, 12) == [[6, 15, 24], [0, 9, 18], [-6, -3, 6], [none, -6, 3]]
+}
+
+test "a retard stops short of knock, which can leave a cell rough" {
+  var setup = rough_setup()
+  setup.smoothing.max_speed_jump_deg = 15
+  expect entries_of(setup, 0) == [[30, 15]]
+  expect entries_of(setup, 9) == [[21, 6]]
+  expect entries_of(setup, 12) == [[21, 3]]
+  expect not build(setup, 9)[0][0].is_rough()
+  expect build(setup, 12)[0].map(cell => cell.is_rough()) == [true, false]
+}
+
+// The burn pauses after this share of the charge, so neither torque nor knock rises steadily with
+// the advance.
+fn two_stage_setup(share: F64, duration_deg: F64, watch_until_burned: F64) -> Setup {
+  var setup = copy small_setup
+  setup.engine.burn.curve = :points([0.0] + List.filled(6, share) + [1.0])
+  setup.engine.burn.duration_deg = duration_deg
+  setup.engine.knock.watch_until_burned = watch_until_burned
+  setup
+}
+
+// At 130 kPa, the angles from 78 to 93 knock.
+fn gap_setup() -> Setup {
+  var setup = two_stage_setup(0.3, 100.0, 0.5)
+  setup.controller.max_advance_deg = 120
+  Setup { ..setup, speeds_rpm: [4000.0], loads_kpa: [70.0, 100.0, 130.0] }
+}
+
+test "a retard passes over angles that knock, and takes the neighbors with it" {
+  expect entries_of(gap_setup(), 0) == [[111], [102], [96]]
+  expect entries_of(gap_setup(), 3) == [[99], [87], [75]]
+  expect entries_of(gap_setup(), 21) == [[90], [81], [75]]
+}
+
+fn dip_setup() -> Setup {
+  var setup = two_stage_setup(0.4, 120.0, 0.2)
+  setup.controller.max_advance_deg = 90
+  Setup { ..setup, speeds_rpm: [2000.0], loads_kpa: [130.0] }
+}
+
+test "a retard takes the angle asked for, even if a later one has more torque" {
+  cell = build(dip_setup(), 18)[0][0]
+  entry = cell.entry else panic("the cell isn't marked")
+  expect entry.smoothed == 81 and entry.final.advance == 63
+  expect modeled_sweep(dip_setup(), cell.point).any(later => {
+    later.advance < 63
+      and later.verdict == "acceptable"
+      and later.torque_nm > entry.final.torque_nm()
+  })
+}
+
+test "under a retard, the independent model accepts each entry, and none later if it falls short" {
+  var setup = each(small_setup, boosted_setup, fragile_setup(), rough_setup(), gap_setup())
+  setup.controller.angle_step_deg = 3
+  setup.controller.min_advance_deg = -6
+  plain = build(setup)
+  sweeps = plain.map(cells => cells.map(cell => modeled_sweep(setup, cell.point)))
+  for retard in [Retard(3), Retard(12), Retard(30)] {
+    for row, cells in build(setup, retard) {
+      for column, cell in cells {
+        before = plain[row][column]
+        expect cell.entry?.best == before.entry?.best and cell.limit == before.limit
+        (some(entry), some(smoothed)) = (cell.advance(), before.advance()) else continue
+        acceptable = sweeps[row][column].filter(trial => trial.verdict == "acceptable")
+        expect acceptable.any(trial => trial.advance == entry) and entry <= smoothed
+        if entry > smoothed - retard or cell.is_rough() { expect entry == acceptable[0].advance }
+      }
+    }
+  }
+}
