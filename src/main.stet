@@ -1,6 +1,7 @@
 // The command line. This is the only module that reads or prints.
 import cli
 import io
+import ./controller { Retard }
 import ./cycle { State }
 import ./quantities { Finite, OperatingPoint, Positive }
 import ./report
@@ -20,6 +21,7 @@ type Command =
 
 data BuildOptions {
   format: Format = :text,  // a table to read, the bare table, or a line for each cell
+  retard: Retard = 0,      // delay the whole table, in crank degrees rounded up to whole steps
 }
 
 data SweepOptions {
@@ -36,7 +38,7 @@ data TraceOptions {
 type Format = text | csv | cells
 
 Command is cli.Cli
-BuildOptions is cli.Cli { format as "--format" }
+BuildOptions is cli.Cli { format as "--format", retard as "--retard DEG" }
 
 type Output { text: Text, warning: LogLine? = none }
 
@@ -48,13 +50,13 @@ ValveIsOpen is Shown {
 
 fn read_setup(file: cli.File) -> Setup { setup.parse(io.reader(file.path()).read_all()) }
 
-fn build(setup: Setup, format: Format) -> Output {
+fn build(setup: Setup, options: BuildOptions) -> Output {
   claim if succeeds {
-    (result.warning is none) == timing_map.is_ready(timing_map.build(setup))
+    (result.warning is none) == timing_map.is_ready(timing_map.build(setup, options.retard))
   }
 
-  cells = timing_map.build(setup)
-  text = match format {
+  cells = timing_map.build(setup, options.retard)
+  text = match options.format {
     :text => report.table_text(setup, cells)
     :csv => report.table_csv(setup, cells)
     :cells => report.cells_csv(setup, cells)
@@ -79,7 +81,7 @@ fn trace_cycle(setup: Setup, options: TraceOptions) -> Output {
 
 fn run(command: Command) -> Output {
   match command {
-    :build(file, options) => build(read_setup(file), options.format)
+    :build(file, options) => build(read_setup(file), options)
     :sweep(file, options) => sweep_cell(read_setup(file), options)
     :trace(file, options) => trace_cycle(read_setup(file), options)
   }

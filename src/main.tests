@@ -469,3 +469,161 @@ test "a rough cell isn't held by the faults of earlier sparks" with scenarios {
     expect line.starts_with("6000,160,rough,") and line.ends_with(",late_burn+exhaust")
   })
 }
+
+// The first example, at other speeds and loads.
+fn bench_setup(take speeds_rpm: setup.Axis, take loads_kpa: setup.Axis) -> Setup {
+  controller = Controller { ..wide_setup.controller, max_advance_deg: 42 }
+  Setup { ..wide_setup, controller, speeds_rpm, loads_kpa }
+}
+
+test "a retard delays every entry, and gives it the letter D" with scenarios {
+  stdout = """
+    Spark advance, in degrees before top dead center
+
+    kPa/rpm     1000     2000     3000
+         50  13.50 D  19.50 D  25.50 D
+         90   6.75 D  12.75 D  18.75 D
+        130  -0.75 D   5.25 D  11.25 D
+
+    D  delayed by --retard
+
+    """
+  with_setup(bench_setup([1000.0, 2000.0, 3000.0], [50.0, 90.0, 130.0]), () => {
+    expect run_command("build engine.json --retard 3") == CommandResult { exit_code: 0, stdout }
+  })
+}
+
+test "a retard of 0 changes nothing" with scenarios {
+  stdout = """
+    Spark advance, in degrees before top dead center
+
+    kPa/rpm     1000     2000     3000
+         50  16.50 T  22.50 S  28.50 S
+         90   9.75 S  15.75 S  21.75 S
+        130   2.25 K   8.25 S  14.25 S
+
+    T  at the torque peak
+    K  the angle with the most torque breaks the knock margin
+    S  delayed by smoothing
+
+    """
+  with_setup(bench_setup([1000.0, 2000.0, 3000.0], [50.0, 90.0, 130.0]), () => {
+    expect run_command("build engine.json --retard 0") == CommandResult { exit_code: 0, stdout }
+    expect run_command("build engine.json") == CommandResult { exit_code: 0, stdout }
+  })
+}
+
+test "a retard is rounded up to whole steps" with scenarios {
+  stdout = "kPa/rpm,1000,2000\n90,7.50,13.50\n130,0.00,6.00\n140,-2.25,3.75\n"
+  with_setup(bench_setup([1000.0, 2000.0], [90.0, 130.0, 140.0]), () => {
+    for retard in ["1.50000001", "2", "2.25"] {
+      expect run_command("build engine.json --retard {retard} --format csv")
+        == CommandResult { exit_code: 0, stdout }
+    }
+  })
+}
+
+test "a retard that's a whole number of steps isn't rounded, though a float would be"
+    with scenarios {
+  controller = Controller { angle_step_deg: 0.3, min_advance_deg: 0, max_advance_deg: 24 }
+  with_setup(Setup { ..bench_setup([1000.0], [110.0]), controller }, () => {
+    expect run_command("build engine.json --retard 2.1 --format csv")
+      == CommandResult { exit_code: 0, stdout: "kPa/rpm,1000\n110,4.8\n" }
+  })
+}
+
+test "the list of cells has each entry's numbers at its retarded angle" with scenarios {
+  stdout = """
+    speed_rpm,load_kpa,status,limit,advance_deg,torque_nm,knock_integral,peak_kpa,exhaust_k,best_limit,best_advance_deg,best_torque_nm,best_knock_integral,best_peak_kpa,best_exhaust_k,held_by
+    1000,70,ok,retard,12.00,28.284,0.5100,3039,1411.3,torque_peak,15.00,28.373,0.6186,3312,1369.5,
+    2000,70,ok,retard,18.00,29.978,0.3063,3036,1524.0,torque_peak,24.00,30.333,0.4458,3609,1457.3,
+    1000,110,ok,retard,4.50,44.083,0.7491,4217,1505.9,knock,6.75,44.615,0.8733,4510,1472.4,
+    2000,110,ok,retard,10.50,46.429,0.4603,4243,1595.5,knock,20.25,48.312,0.8750,5667,1480.4,
+
+    """
+  with_setup(bench_setup([1000.0, 2000.0], [70.0, 110.0]), () => {
+    expect run_command("build engine.json --retard 2.25 --format cells")
+      == CommandResult { exit_code: 0, stdout }
+  })
+}
+
+test "a retard leaves a marked cell as it is" with scenarios {
+  stdout = """
+    Spark advance, in degrees before top dead center
+
+    kPa/rpm    1000     2000
+        110  6.00 D   1.50 D
+        260  none K  -6.00 D
+
+    K     the angle with the most torque breaks the knock margin
+    D     delayed by --retard
+    none  no angle is acceptable
+
+    """
+  stderr = "sparkmap: cells with no acceptable angle: 1; cells left rough: 0\n"
+  with_setup(bench_setup([1000.0, 2000.0], [110.0, 260.0]), () => {
+    expect run_command("build engine.json --retard 0.01")
+      == CommandResult { exit_code: 1, stdout, stderr }
+  })
+}
+
+test "a retard stops short of the exhaust limit, and an entry that can't move keeps its letter"
+    with scenarios {
+  stdout = """
+    Spark advance, in degrees before top dead center
+
+    kPa/rpm    1000    2000     4000    6000
+         90   9.0 D  18.0 D   27.0 D  33.0 D
+        120   1.5 D  10.5 D   19.5 D  28.5 D
+        160  -4.5 K  !6.0 S  !16.5 S  22.5 D
+        200  none K  none K   none K  none K
+
+    K     the angle with the most torque breaks the knock margin
+    S     delayed by smoothing
+    D     delayed by --retard
+    none  no angle is acceptable
+    !     rough: too far ahead of a neighbor, but no later angle is acceptable
+
+    """
+  stderr = "sparkmap: cells with no acceptable angle: 4; cells left rough: 2\n"
+  with_setup(boosted_setup, () => {
+    expect run_command("build engine.json --retard 3")
+      == CommandResult { exit_code: 1, stdout, stderr }
+  })
+}
+
+test "a cell that a retard leaves rough says what holds it" with scenarios {
+  var setup = rough_setup()
+  setup.smoothing.max_speed_jump_deg = 15
+  with_setup(setup, () => {
+    expect run_command("build engine.json").exit_code == 0
+    ran = run_command("build engine.json --retard 12 --format cells")
+    expect ran.stdout.lines()[1]
+      == "1000,100,rough,retard,21,38.966,0.8887,3239,1553.9,torque_peak,30,40.106,0.8432,4235,1431.4,knock"
+    expect ran.exit_code == 1 and ran.stderr == rough_warning
+  })
+}
+
+test "a retard is from 0 to 30, with at most 8 decimal places" with scenarios {
+  with_setup(bench_setup([6000.0], [30.0]), () => {
+    for retard in [
+      "-1.5", "-0.00000001", "30.00000001", "30.75", "0.000000001", "nan", "late", "",
+    ] {
+      ran = run_command("build engine.json --retard={retard}")
+      expect ran.exit_code == 2 and ran.stdout == "" and ran.stderr.contains("--retard")
+    }
+
+    expect run_command("build engine.json --retard 30 --format csv")
+      == CommandResult { exit_code: 0, stdout: "kPa/rpm,6000\n30,12.00\n" }
+  })
+}
+
+test "a sweep and a trace take no retard" with scenarios {
+  stderr = "sparkmap: unknown option --retard (see --help)\n"
+  with_setup(small_setup, () => {
+    for command in ["sweep engine.json", "trace engine.json --advance 21"] {
+      expect run_command("{command} --rpm 3000 --kpa 130 --retard 3")
+        == CommandResult { exit_code: 2, stderr }
+    }
+  })
+}

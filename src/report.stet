@@ -20,10 +20,12 @@ table Reason  | letter: Str | meaning: Str {
   exhaust     | "E"         | "the angle with the most torque breaks the exhaust limit"
   range       | "R"         | "at the end of the controller's range"
   smoothing   | "S"         | "delayed by smoothing"
+  retard      | "D"         | "delayed by --retard"
 }
 
 // What each letter tells the reader about the cell's final entry.
 spec fn is_true_letter(setup: Setup, cell: Cell, letter: u8?) -> Bool {
+  if cell.advance() != cell.smoothed() { return letter == 'D' }
   if cell.gives_up_torque(setup) { return letter == 'S' }
   match letter {
     some('T') => timing_map.is_limited_by(setup, cell.point, cell.advance(), :torque_peak)
@@ -37,6 +39,7 @@ spec fn is_true_letter(setup: Setup, cell: Cell, letter: u8?) -> Bool {
 }
 
 fn reason_for(cell: Cell) -> Reason {
+  if cell.entry is some(entry) and entry.is_retarded() { return :retard }
   if cell.entry is some(entry) and entry.is_delayed() { return :smoothing }
   match cell.limit {
     :torque_peak => :torque_peak

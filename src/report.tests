@@ -32,6 +32,17 @@ test "the limits' lines in the legend come after the late burn's" {
   expect legend([cells]).lines().map(line => line[..1]).join("") == "TKBPERn"
 }
 
+test "the retard's line in the legend comes after smoothing's" {
+  best = sweep.run_trial(sample_engine, full_load, 3)
+  final = sweep.run_trial(sample_engine, full_load, 0)
+  cells = [Advance(3), Advance(0)].map(smoothed => {
+    entry = timing_map.Entry { final, best, smoothed, is_rough: false }
+    Cell { point: full_load, limit: :range, entry, later_faults: [] }
+  })
+
+  expect legend([cells]) == "S  delayed by smoothing\nD  delayed by --retard\n"
+}
+
 // No built table has such a cell, since the latest angle of all is never ahead of a neighbor's.
 test "a rough cell with no later candidate is held by the range" {
   trial = sweep.run_trial(sample_engine, full_load, 0)
