@@ -6,7 +6,8 @@
   the option, and rule 4 forbids marking the cell, so it does what smoothing does: the entry goes
   further, to an acceptable angle, or else stops at its latest acceptable one. So **some entries can
   be delayed by less than you asked, or not at all.** With examples/boosted.json and `--retard 3`,
-  none of the entries at 160 kPa gets the whole delay. The alternative is to refuse such a table.
+  none of the entries at 160 kPa gets the whole delay. A line on standard error counts such entries,
+  and the exit code stays as it was. The alternatives are to exit with 1, or to refuse the table.
 
 ## Rules that must always hold
 1. No entry in my table is predicted to knock: each is simulated again at its final angle, and keeps
@@ -63,8 +64,9 @@
 - `held_by` lists the verdicts of all of a marked cell's candidates, or of those later than a rough
   cell's entry, but never `too_early`.
 - With a margin of 0, an integral of exactly 1 still counts as knock.
-- The angle step is at least 0.01 degrees, which bounds a sweep's size. The controller's angles and
-  the jumps may have 8 decimal places. More are refused, and never rounded.
+- The angle step is at least 0.01 degrees, which bounds a sweep's size. The controller's angles, the
+  jumps and `--retard` may have 8 decimal places. More are refused unless they're zeros, and never
+  rounded.
 - The controller's whole range has to lie where both valves are closed.
 - If any simulation overflows, no table is printed. That's reported as bad input, and not as a marked
   cell.

@@ -40,7 +40,8 @@ type Format = text | csv | cells
 Command is cli.Cli
 BuildOptions is cli.Cli { format as "--format", retard as "--retard DEG" }
 
-type Output { text: Text, warning: LogLine? = none }
+// A warning changes the exit code, and a note doesn't.
+type Output { text: Text, note: LogLine? = none, warning: LogLine? = none }
 
 type ValveIsOpen {}
 
@@ -62,7 +63,7 @@ fn build(setup: Setup, options: BuildOptions) -> Output {
     :cells => report.cells_csv(setup, cells)
   }
 
-  Output { text, warning: report.warning(cells) }
+  Output { text, note: report.shortfall(cells, options.retard), warning: report.warning(cells) }
 }
 
 fn sweep_cell(setup: Setup, options: SweepOptions) -> Output {
@@ -106,6 +107,7 @@ fn main() -> u8 {
     return io.report(output_lost, "sparkmap: the output is incomplete: {e}")
   }
 
+  if output.note is some(note) { Log.line("sparkmap: {note}") }
   warning = output.warning else return 0
   io.report(needs_attention, "sparkmap: {warning}")
 }

@@ -585,10 +585,26 @@ test "a retard stops short of the exhaust limit, and an entry that can't move ke
     !     rough: too far ahead of a neighbor, but no later angle is acceptable
 
     """
-  stderr = "sparkmap: cells with no acceptable angle: 4; cells left rough: 2\n"
+  stderr = "sparkmap: entries that can't be delayed as far as --retard asks: 4\n"
+    + "sparkmap: cells with no acceptable angle: 4; cells left rough: 2\n"
   with_setup(boosted_setup, () => {
     expect run_command("build engine.json --retard 3")
       == CommandResult { exit_code: 1, stdout, stderr }
+  })
+}
+
+const one_short = "sparkmap: entries that can't be delayed as far as --retard asks: 1\n"
+
+test "a retard that's cut short by the range is reported, though the table is ready"
+    with scenarios {
+  with_setup(bench_setup([1000.0, 2000.0], [130.0]), () => {
+    expect run_command("build engine.json --retard 8.25 --format csv")
+      == CommandResult { exit_code: 0, stdout: "kPa/rpm,1000,2000\n130,-6.00,0.00\n" }
+    expect run_command("build engine.json --retard 8.26 --format csv") == CommandResult {
+      exit_code: 0,
+      stdout: "kPa/rpm,1000,2000\n130,-6.00,-0.75\n",
+      stderr: one_short,
+    }
   })
 }
 
@@ -600,7 +616,7 @@ test "a cell that a retard leaves rough says what holds it" with scenarios {
     ran = run_command("build engine.json --retard 12 --format cells")
     expect ran.stdout.lines()[1]
       == "1000,100,rough,retard,21,38.966,0.8887,3239,1553.9,torque_peak,30,40.106,0.8432,4235,1431.4,knock"
-    expect ran.exit_code == 1 and ran.stderr == rough_warning
+    expect ran.exit_code == 1 and ran.stderr == one_short + rough_warning
   })
 }
 

@@ -1,7 +1,7 @@
 // Lays out the results, for a person to read, or as CSV.
 import csv
 import unicode
-import ./controller { Advance, AngleStep }
+import ./controller { Advance, AngleStep, Retard }
 import ./cycle { State }
 import ./setup { Setup }
 import ./smoothing { Grid }
@@ -39,7 +39,7 @@ spec fn is_true_letter(setup: Setup, cell: Cell, letter: u8?) -> Bool {
 }
 
 fn reason_for(cell: Cell) -> Reason {
-  if cell.entry is some(entry) and entry.is_retarded() { return :retard }
+  if cell.entry is some(entry) and entry.retarded_by() > 0 { return :retard }
   if cell.entry is some(entry) and entry.is_delayed() { return :smoothing }
   match cell.limit {
     :torque_peak => :torque_peak
@@ -238,6 +238,20 @@ pub fn warning(cells: Grid<Cell>) -> LogLine? {
   rough = count(cells, cell => cell.is_rough())
   if marked == 0 and rough == 0 { return none }
   "cells with no acceptable angle: {marked}; cells left rough: {rough}"
+}
+
+// Someone who counts on the retard for safety has to hear where it fell short, which neither a
+// letter nor the bare table shows.
+pub fn shortfall(cells: Grid<Cell>, retard: Retard) -> LogLine? {
+  claim (result is none) == every row in cells {
+    every cell in row {
+      if cell.entry is some(entry) { entry.final.advance <= entry.smoothed - retard }
+    }
+  }
+
+  short = count(cells, cell => cell.entry is some(entry) and entry.retarded_by() < retard)
+  if short == 0 { return none }
+  "entries that can't be delayed as far as --retard asks: {short}"
 }
 
 fn count(cells: Grid<Cell>, matches: fn(Cell) -> Bool) -> Int {

@@ -32,7 +32,7 @@ pub fn Cell.is_rough(self) -> Bool { @entry is some(entry) and entry.is_rough }
 
 pub fn Entry.is_delayed(self) -> Bool { @final.advance < @best.advance }
 
-pub fn Entry.is_retarded(self) -> Bool { @final.advance < @smoothed }
+pub fn Entry.retarded_by(self) -> Degrees { @smoothed - @final.advance }
 
 pub fn build(setup: Setup, retard: Retard = 0) -> Grid<Cell> {
   claim succeeds == every load_kpa in setup.loads_kpa { can_simulate_row(setup, load_kpa) }
