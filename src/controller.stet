@@ -12,6 +12,9 @@ pub type AngleStep = Degrees where 0.01 <= it <= 180
 // How much later than the smoothed table the user wants every spark.
 pub type Retard = Degrees where 0 <= it <= 30
 
+// A retard that's been rounded up to whole steps.
+pub type Shift = Degrees where 0 <= it <= 180
+
 pub data Controller {
   angle_step_deg: AngleStep,
   min_advance_deg: Advance,
@@ -33,7 +36,7 @@ pub spec fn Controller.is_at_end(self, advance: Advance) -> Bool {
 }
 
 // The least whole number of steps that covers the retard.
-pub fn Controller.round_up(self, retard: Retard) -> Degrees {
+pub fn Controller.round_up(self, retard: Retard) -> Shift {
   claim result.units % @angle_step_deg.units == 0 and retard <= result < retard + @angle_step_deg
 
   @angle_step_deg * retard.units.ceil_div(@angle_step_deg.units)

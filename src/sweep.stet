@@ -156,6 +156,18 @@ pub fn choices(trials: [Trial]) -> List<Trial> {
   kept
 }
 
+pub fn acceptable_angles(trials: [Trial]) -> List<Advance> {
+  claim every advance in result {
+    any trial in trials { trial.advance == advance and trial.is_acceptable() }
+  }
+
+  claim every trial in trials {
+    if trial.is_acceptable() { result.has(trial.advance) }
+  }
+
+  trials.filter(trial => trial.is_acceptable()).map(trial => trial.advance)
+}
+
 // The trial at this position has the most torque, and is the latest spark that has.
 pub spec fn is_peak(trials: [Trial], at: Int) -> Bool {
   (every trial in trials { trial.torque_nm() <= trials[at].torque_nm() })

@@ -3,7 +3,7 @@
 part table_rules, table_lemmas
 
 import parallel
-import ./controller { Advance, Degrees, Retard }
+import ./controller { Advance, Degrees, Retard, Shift }
 import ./quantities { OperatingPoint, Positive }
 import ./setup { Setup }
 import ./smoothing { Grid, Jump, Ladder }
@@ -44,7 +44,7 @@ pub fn build(setup: Setup, retard: Retard = 0) -> Grid<Cell> {
 
   surveys = survey_all(setup)
   smoothed = smooth(setup, surveys)
-  advances = hold_back(setup, surveys, smoothed, retard)
+  advances = hold_back(setup, surveys, smoothed, setup.controller.round_up(retard))
   cells = List.filled_by(surveys.size, row => {
     finish_row(setup, surveys[row], smoothed[row], advances, row)
   })
@@ -85,6 +85,7 @@ spec fn is_surveyed(setup: Setup, load_kpa: F64, cells: [Survey]) -> Bool {
       and cell.is_right(setup)
       and cell.misses_nothing(setup)
       and cell.offers_what_it_may(setup)
+      and cell.lists_acceptable(setup)
   }
 }
 
@@ -161,15 +162,31 @@ fn hold_back(
   setup: Setup,
   surveys: Grid<Survey>,
   smoothed: Grid<Advance?>,
-  retard: Retard,
+  shift: Shift,
 ) -> Grid<Advance?> {
-  delay = setup.controller.round_up(retard)
+  proved require is_offered(setup, surveys, smoothed)
+  proved require every cells in surveys {
+    every cell in cells { cell.is_right(setup) and cell.lists_acceptable(setup) }
+  }
+
+  claim result.size == surveys.size and every row, cells in surveys {
+    result[row].size == cells.size and every column, cell in cells {
+      is_rough = setup.smoothing.is_rough(result, row, column)
+      may_move(setup, cell.point, smoothed[row][column], result[row][column], is_rough)
+    }
+  }
+
   ladders: Grid<Ladder> = List.filled_by(surveys.size, row => {
     List.filled_by(surveys[row].size, column => {
-      advance = smoothed[row][column] else return []
-      surveys[row][column].ladder_up_to(advance - delay)
+      surveys[row][column].held_ladder(smoothed[row][column], shift)
     })
   })
+
+  prove ladders.size == surveys.size and every row, cells in surveys {
+    ladders[row].size == cells.size and every column, cell in cells {
+      is_held_ladder(setup, cell.point, smoothed[row][column], shift, ladders[row][column])
+    }
+  }
 
   setup.smoothing.apply(ladders)
 }
@@ -182,10 +199,12 @@ fn finish_row(
   row: Size,
 ) -> List<Cell> {
   proved require row < advances.size and advances[row].size == surveys.size
-  proved require every column, cell in surveys {
+  proved require smoothed.size == surveys.size and every column, cell in surveys {
+    is_rough = setup.smoothing.is_rough(advances, row, column)
     cell.is_right(setup)
       and cell.misses_nothing(setup)
-      and cell.offers(advances[row][column], setup.smoothing.is_rough(advances, row, column))
+      and cell.offers(smoothed[column], false)
+      and may_move(setup, cell.point, smoothed[column], advances[row][column], is_rough)
   }
 
   claim succeeds
@@ -194,6 +213,7 @@ fn finish_row(
       identical(cell.point, surveys[column].point)
         and cell.is_right(setup)
         and cell.advance() == advances[row][column]
+        and cell.smoothed() == smoothed[column]
         and cell.is_rough() == setup.smoothing.is_rough(advances, row, column)
     }
   }
@@ -254,11 +274,19 @@ spec fn Survey.offers_what_it_may(self, setup: Setup) -> Bool {
   }
 }
 
+spec fn Survey.lists_acceptable(self, setup: Setup) -> Bool {
+  opaque
+  every advance: Advance {
+    @acceptable.has(advance) == is_acceptable(setup, @point, advance)
+  }
+}
+
 fn survey(setup: Setup, point: OperatingPoint) -> Survey {
   claim succeeds == can_simulate(setup, point)
   claim if succeeds { identical(result.point, point) and result.is_right(setup) }
   claim if succeeds { result.misses_nothing(setup) }
   claim if succeeds { result.offers_what_it_may(setup) }
+  claim if succeeds { result.lists_acceptable(setup) }
 
   trials = run_sweep(setup, point)
   choices = sweep.choices(trials)
@@ -287,7 +315,7 @@ fn survey(setup: Setup, point: OperatingPoint) -> Survey {
   prove is_limited_by(setup, point, choices.last()?.advance, limit)
   later_faults = sweep.later_faults(trials)
   proof faults_are_complete(setup, point, trials, choices.first()?.advance, later_faults)
-  acceptable = trials.filter(trial => trial.is_acceptable()).map(trial => trial.advance)
+  acceptable = sweep.acceptable_angles(trials)
   found = Survey { point, limit, choices, acceptable, later_faults }
   prove found.is_right(setup)
   proof offers_are_complete(setup, found)
@@ -339,9 +367,50 @@ fn run_sweep(setup: Setup, point: OperatingPoint) -> List<Trial> {
 
 fn Survey.ladder(self) -> Ladder { @choices.map(choice => choice.advance) }
 
+// A retard may move the entry there, and it's rough only for want of a later angle.
+spec fn may_move(
+  setup: Setup,
+  point: OperatingPoint,
+  smoothed: Advance?,
+  held: Advance?,
+  is_rough: Bool,
+) -> Bool {
+  opaque
+  before = smoothed else return held is none
+  held is some(advance)
+    and advance <= before
+    and is_acceptable(setup, point, advance)
+    and if is_rough { has_nothing_later(setup, point, advance) }
+}
+
+spec fn is_held_ladder(
+  setup: Setup,
+  point: OperatingPoint,
+  smoothed: Advance?,
+  shift: Shift,
+  ladder: [Advance],
+) -> Bool {
+  opaque
+  before = smoothed else return ladder.is_empty()
+  ladder.first() is some(latest)
+    and has_nothing_later(setup, point, latest)
+    and every advance in ladder {
+      is_acceptable(setup, point, advance)
+        and advance <= before
+        and (advance <= before - shift or advance == latest)
+    }
+}
+
 // The choices that are later than the angle asked for, and then that angle if it's acceptable. With
 // none of those, the cell can only take its latest choice.
-fn Survey.ladder_up_to(self, asked: Degrees) -> Ladder {
+fn Survey.held_ladder(self, smoothed: Advance?, shift: Shift) -> Ladder {
+  claim every setup: Setup {
+    if @is_right(setup) and @lists_acceptable(setup) and @offers(smoothed, false) {
+      is_held_ladder(setup, @point, smoothed, shift, result)
+    }
+  }
+
+  asked = (smoothed else return []) - shift
   later = @ladder().filter(advance => advance < asked)
   if @acceptable.first_where(advance => advance == asked) is some(top) { return later + [top] }
   if later.is_empty() and @choices.first() is some(latest) { return [latest.advance] }
@@ -349,11 +418,12 @@ fn Survey.ladder_up_to(self, asked: Degrees) -> Ladder {
 }
 
 fn Survey.finish(self, setup: Setup, smoothed: Advance?, held: Advance?, is_rough: Bool) -> Cell {
-  proved require @is_right(setup) and @misses_nothing(setup)
-  proved require @offers(held, is_rough)
+  proved require @is_right(setup) and @misses_nothing(setup) and @offers(smoothed, false)
+  proved require may_move(setup, @point, smoothed, held, is_rough)
   claim succeeds
   claim if held is some(entry) { sweep.run_trial(advance: entry) returned _ }
   claim if succeeds { identical(result.point, @point) and result.is_right(setup) }
+  claim if succeeds { result.smoothed() == smoothed }
   claim if succeeds {
     result.advance() == held and result.is_rough() == (is_rough and held is not none)
   }
@@ -367,6 +437,7 @@ fn Survey.finish(self, setup: Setup, smoothed: Advance?, held: Advance?, is_roug
   if not final.is_acceptable() { panic("a final entry failed its second simulation") }
 
   best = @choices.last() else panic("a cell with an entry has a choice")
+  prove advance <= before <= best.advance
   prove if advance < best.advance { improves_on(setup, @point, best.advance, advance) }
   prove if advance == best.advance { final.torque_nm() == best.torque_nm() }
   prove every other: Advance {
