@@ -186,3 +186,41 @@ proof fn pass_stays_ahead(
 
   claim is_no_earlier(other, next)
 }
+
+// The ladder's top is the entry less the shift. If it isn't, or the entry was rough, the cell has
+// just one angle to take, which is no later than that.
+pub spec fn is_shifted(entry: Advance?, shift: Degrees, is_rough: Bool, ladder: Ladder) -> Bool {
+  before = entry else return ladder.is_empty()
+  ladder.last() is some(top)
+    and top >= before - shift
+    and (ladder.first() == top or (top == before - shift and not is_rough))
+}
+
+// A smoothed table that's shifted as a whole needs no more smoothing.
+pub proof fn shift_stays_smooth(
+  smoothing: Smoothing,
+  entries: Grid<Advance?>,
+  shift: Degrees,
+  ladders: Grid<Ladder>,
+  shifted: Grid<Advance?>,
+) {
+  require entries.size == ladders.size and every row, cells in ladders {
+    entries[row].size == cells.size and every column, ladder in cells {
+      is_shifted(entries[row][column], shift, smoothing.is_rough(entries, row, column), ladder)
+    }
+  }
+
+  require is_picked_from(shifted, ladders), smoothing.delays_least(shifted, ladders)
+  claim every row, cells in ladders {
+    every column in 0..cells.size {
+      if entries[row][column] is some(before) {
+        shifted[row][column] is some(advance) and advance >= before - shift
+      }
+    }
+  }
+
+  tops: Grid<Advance?> = ladders.map(cells => cells.map(ladder => ladder.last()))
+  prove is_picked_from(tops, ladders)
+  prove smoothing.is_settled(tops, ladders)
+  prove is_no_earlier(tops, shifted)
+}

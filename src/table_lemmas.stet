@@ -79,3 +79,41 @@ proof fn faults_are_complete(
   // The latest candidate of all is never too early, so it has a fault unless it's the entry.
   prove trials[0].verdict != :too_early
 }
+
+proof fn entry_obeys_retard(
+  setup: Setup,
+  point: OperatingPoint,
+  smoothed: Advance?,
+  shift: Shift,
+  ladder: Ladder,
+  entries: Grid<Advance?>,
+  row: Size,
+  column: Size,
+) {
+  require is_held_ladder(setup, point, smoothed, shift, ladder)
+  require skips_nothing(setup, point, smoothed, shift, ladder)
+  require row < entries.size and column < entries[row].size
+  require if entries[row][column] is some(entry) { ladder.has(entry) } else { ladder.is_empty() }
+  require every advance: Advance {
+    if entries[row][column] is some(entry) and (any next in ladder { entry < next <= advance }) {
+      setup.smoothing.is_too_far_ahead(entries, row, column, advance)
+    }
+  }
+
+  claim obeys_retard(setup, point, smoothed, shift, entries, row, column)
+}
+
+proof fn ladder_is_shifted(
+  setup: Setup,
+  found: Survey,
+  smoothed: Advance?,
+  shift: Shift,
+  is_rough: Bool,
+  ladder: Ladder,
+) {
+  require found.is_right(setup) and found.offers(smoothed, is_rough)
+  require is_held_ladder(setup, found.point, smoothed, shift, ladder)
+  require skips_nothing(setup, found.point, smoothed, shift, ladder)
+  require not asks_for_gap(setup, found.point, smoothed, shift)
+  claim smoothing.is_shifted(smoothed, shift, is_rough, ladder)
+}

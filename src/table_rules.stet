@@ -251,6 +251,71 @@ spec fn is_no_earlier(other: Grid<Advance?>, cells: Grid<Cell>) -> Bool {
   }
 }
 
+// The entry is at least the shift later than it was, unless it has no later angle. It goes further
+// than that only for a neighbor's sake, or to pass over angles that aren't acceptable.
+spec fn obeys_retard(
+  setup: Setup,
+  point: OperatingPoint,
+  smoothed: Advance?,
+  shift: Shift,
+  entries: Grid<Advance?>,
+  row: Int,
+  column: Int,
+) -> Bool {
+  opaque
+  before = smoothed else return true
+  entry = entries.get(row)?.get(column) else return false
+  final = entry else return false
+  asked = before - shift
+  if final > asked { return has_nothing_later(setup, point, final) }
+  final == asked or every advance: Advance {
+    is_nearer = advance == asked and is_acceptable(setup, point, advance)
+    is_better = advance < asked and improves_on(setup, point, advance, final)
+    if is_nearer or is_better {
+      setup.smoothing.is_too_far_ahead(entries, row, column, advance)
+    }
+  }
+}
+
+spec fn is_retarded(setup: Setup, cells: Grid<Cell>, shift: Shift) -> Bool {
+  every row in 0..cells.size {
+    every column, cell in cells[row] {
+      obeys_retard(setup, cell.point, cell.smoothed(), shift, advances_of(cells), row, column)
+    }
+  }
+}
+
+// The angle asked for isn't acceptable, though a later one is.
+spec fn asks_for_gap(
+  setup: Setup,
+  point: OperatingPoint,
+  smoothed: Advance?,
+  shift: Shift,
+) -> Bool {
+  opaque
+  before = smoothed else return false
+  (any later: Advance {
+    later < before - shift and is_acceptable(setup, point, later)
+  })
+    and every asked: Advance {
+      if asked == before - shift { not is_acceptable(setup, point, asked) }
+    }
+}
+
+// Neighbors could excuse each other for going further, so some cell has to have started it.
+spec fn overshoots_only_for_gap(setup: Setup, cells: Grid<Cell>, shift: Shift) -> Bool {
+  (any row in 0..cells.size {
+    any cell in cells[row] { asks_for_gap(setup, cell.point, cell.smoothed(), shift) }
+  })
+    or every row in 0..cells.size {
+      every cell in cells[row] { is_within_shift(cell.smoothed(), cell.advance(), shift) }
+    }
+}
+
+spec fn is_within_shift(smoothed: Advance?, entry: Advance?, shift: Shift) -> Bool {
+  if smoothed is some(before) { entry is some(advance) and advance >= before - shift }
+}
+
 spec fn can_simulate(setup: Setup, point: OperatingPoint) -> Bool {
   every advance: Advance {
     if setup.controller.can_use(advance) { sweep.run_trial(setup.engine, point, advance) returns _ }

@@ -41,6 +41,10 @@ pub fn build(setup: Setup, retard: Retard = 0) -> Grid<Cell> {
   claim if succeeds { flags_only_rough(setup, result) }
   claim if succeeds { wastes_no_torque(setup, result) }
   claim if succeeds { delays_least(setup, result) }
+  claim if succeeds {
+    shift = setup.controller.round_up(retard)
+    is_retarded(setup, result, shift) and overshoots_only_for_gap(setup, result, shift)
+  }
 
   surveys = survey_all(setup)
   smoothed = smooth(setup, surveys)
@@ -166,7 +170,9 @@ fn hold_back(
 ) -> Grid<Advance?> {
   proved require is_offered(setup, surveys, smoothed)
   proved require every cells in surveys {
-    every cell in cells { cell.is_right(setup) and cell.lists_acceptable(setup) }
+    every cell in cells {
+      cell.is_right(setup) and cell.misses_nothing(setup) and cell.lists_acceptable(setup)
+    }
   }
 
   claim result.size == surveys.size and every row, cells in surveys {
@@ -175,6 +181,23 @@ fn hold_back(
       may_move(setup, cell.point, smoothed[row][column], result[row][column], is_rough)
     }
   }
+
+  claim every row, cells in surveys {
+    every column, cell in cells {
+      obeys_retard(setup, cell.point, smoothed[row][column], shift, result, row, column)
+    }
+  }
+
+  claim (any row, cells in surveys {
+    any column, cell in cells {
+      asks_for_gap(setup, cell.point, smoothed[row][column], shift)
+    }
+  })
+    or every row, cells in surveys {
+      every column in 0..cells.size {
+        is_within_shift(smoothed[row][column], result[row][column], shift)
+      }
+    }
 
   ladders: Grid<Ladder> = List.filled_by(surveys.size, row => {
     List.filled_by(surveys[row].size, column => {
@@ -185,10 +208,65 @@ fn hold_back(
   prove ladders.size == surveys.size and every row, cells in surveys {
     ladders[row].size == cells.size and every column, cell in cells {
       is_held_ladder(setup, cell.point, smoothed[row][column], shift, ladders[row][column])
+        and skips_nothing(setup, cell.point, smoothed[row][column], shift, ladders[row][column])
     }
   }
 
-  setup.smoothing.apply(ladders)
+  advances = setup.smoothing.apply(ladders)
+  prove every row, cells in surveys {
+    every column, cell in cells {
+      obeys_retard(setup, cell.point, smoothed[row][column], shift, advances, row, column)
+    }
+  } by {
+    entry_obeys_retard(
+      setup,
+      cell.point,
+      smoothed[row][column],
+      shift,
+      ladders[row][column],
+      advances,
+      row,
+      column,
+    )
+  }
+
+  spec has_gap = any row, cells in surveys {
+    any column, cell in cells {
+      asks_for_gap(setup, cell.point, smoothed[row][column], shift)
+    }
+  }
+
+  prove if not has_gap {
+    every row, cells in surveys {
+      every column in 0..cells.size {
+        is_within_shift(smoothed[row][column], advances[row][column], shift)
+      }
+    }
+  } by {
+    prove every row, cells in surveys {
+      every column, cell in cells {
+        smoothing.is_shifted(
+          smoothed[row][column],
+          shift,
+          setup.smoothing.is_rough(smoothed, row, column),
+          ladders[row][column],
+        )
+      }
+    } by {
+      ladder_is_shifted(
+        setup,
+        cell,
+        smoothed[row][column],
+        shift,
+        setup.smoothing.is_rough(smoothed, row, column),
+        ladders[row][column],
+      )
+    }
+
+    smoothing.shift_stays_smooth(setup.smoothing, smoothed, shift, ladders, advances)
+  }
+
+  advances
 }
 
 fn finish_row(
@@ -401,6 +479,30 @@ spec fn is_held_ladder(
     }
 }
 
+// The ladder has the angle asked for if it's acceptable, and a step on the way to each better one
+// that's later than that.
+spec fn skips_nothing(
+  setup: Setup,
+  point: OperatingPoint,
+  smoothed: Advance?,
+  shift: Shift,
+  ladder: [Advance],
+) -> Bool {
+  opaque
+  before = smoothed else return true
+  asked = before - shift
+  (every advance: Advance {
+    if advance == asked and is_acceptable(setup, point, advance) { ladder.has(advance) }
+  })
+    and every entry in ladder {
+      every advance: Advance {
+        if entry < asked and advance < asked and improves_on(setup, point, advance, entry) {
+          any next in ladder { entry < next <= advance }
+        }
+      }
+    }
+}
+
 // The choices that are later than the angle asked for, and then that angle if it's acceptable. With
 // none of those, the cell can only take its latest choice.
 fn Survey.held_ladder(self, smoothed: Advance?, shift: Shift) -> Ladder {
@@ -410,8 +512,18 @@ fn Survey.held_ladder(self, smoothed: Advance?, shift: Shift) -> Ladder {
     }
   }
 
+  claim every setup: Setup {
+    if @is_right(setup) and @misses_nothing(setup) and @lists_acceptable(setup) {
+      skips_nothing(setup, @point, smoothed, shift, result)
+    }
+  }
+
   asked = (smoothed else return []) - shift
   later = @ladder().filter(advance => advance < asked)
+  prove every choice in @choices {
+    if choice.advance < asked { later.has(choice.advance) }
+  }
+
   if @acceptable.first_where(advance => advance == asked) is some(top) { return later + [top] }
   if later.is_empty() and @choices.first() is some(latest) { return [latest.advance] }
   later
