@@ -1,6 +1,6 @@
 // Builds the ignition table: sweeps every cell, smooths the best choices, holds them back by any
 // retard, and simulates each final entry again.
-part table_rules, table_lemmas
+part table_retard, table_rules, table_lemmas
 
 import parallel
 import ./controller { Advance, Degrees, Retard, Shift }
@@ -155,115 +155,6 @@ fn smooth(setup: Setup, surveys: Grid<Survey>) -> Grid<Advance?> {
         }
       }
     }
-  }
-
-  advances
-}
-
-// Moves each entry later by the retard. One that has to pass over angles that aren't acceptable can
-// leave its neighbors too far ahead, so the table is smoothed again.
-fn hold_back(
-  setup: Setup,
-  surveys: Grid<Survey>,
-  smoothed: Grid<Advance?>,
-  shift: Shift,
-) -> Grid<Advance?> {
-  proved require is_offered(setup, surveys, smoothed)
-  proved require every cells in surveys {
-    every cell in cells {
-      cell.is_right(setup) and cell.misses_nothing(setup) and cell.lists_acceptable(setup)
-    }
-  }
-
-  claim result.size == surveys.size and every row, cells in surveys {
-    result[row].size == cells.size and every column, cell in cells {
-      is_rough = setup.smoothing.is_rough(result, row, column)
-      may_move(setup, cell.point, smoothed[row][column], result[row][column], is_rough)
-    }
-  }
-
-  claim every row, cells in surveys {
-    every column, cell in cells {
-      obeys_retard(setup, cell.point, smoothed[row][column], shift, result, row, column)
-    }
-  }
-
-  claim (any row, cells in surveys {
-    any column, cell in cells {
-      asks_for_gap(setup, cell.point, smoothed[row][column], shift)
-    }
-  })
-    or every row, cells in surveys {
-      every column in 0..cells.size {
-        is_within_shift(smoothed[row][column], result[row][column], shift)
-      }
-    }
-
-  ladders: Grid<Ladder> = List.filled_by(surveys.size, row => {
-    List.filled_by(surveys[row].size, column => {
-      surveys[row][column].held_ladder(smoothed[row][column], shift)
-    })
-  })
-
-  prove ladders.size == surveys.size and every row, cells in surveys {
-    ladders[row].size == cells.size and every column, cell in cells {
-      is_held_ladder(setup, cell.point, smoothed[row][column], shift, ladders[row][column])
-        and skips_nothing(setup, cell.point, smoothed[row][column], shift, ladders[row][column])
-    }
-  }
-
-  advances = setup.smoothing.apply(ladders)
-  prove every row, cells in surveys {
-    every column, cell in cells {
-      obeys_retard(setup, cell.point, smoothed[row][column], shift, advances, row, column)
-    }
-  } by {
-    entry_obeys_retard(
-      setup,
-      cell.point,
-      smoothed[row][column],
-      shift,
-      ladders[row][column],
-      advances,
-      row,
-      column,
-    )
-  }
-
-  spec has_gap = any row, cells in surveys {
-    any column, cell in cells {
-      asks_for_gap(setup, cell.point, smoothed[row][column], shift)
-    }
-  }
-
-  prove if not has_gap {
-    every row, cells in surveys {
-      every column in 0..cells.size {
-        is_within_shift(smoothed[row][column], advances[row][column], shift)
-      }
-    }
-  } by {
-    prove every row, cells in surveys {
-      every column, cell in cells {
-        smoothing.is_shifted(
-          smoothed[row][column],
-          shift,
-          setup.smoothing.is_rough(smoothed, row, column),
-          ladders[row][column],
-        )
-      }
-    } by {
-      ladder_is_shifted(
-        setup,
-        cell,
-        smoothed[row][column],
-        shift,
-        setup.smoothing.is_rough(smoothed, row, column),
-        ladders[row][column],
-      )
-    }
-
-    smoothing.shift_stays_smooth(setup.smoothing, smoothed, shift, ladders, advances)
   }
 
   advances
@@ -444,90 +335,6 @@ fn run_sweep(setup: Setup, point: OperatingPoint) -> List<Trial> {
 }
 
 fn Survey.ladder(self) -> Ladder { @choices.map(choice => choice.advance) }
-
-// A retard may move the entry there, and it's rough only for want of a later angle.
-spec fn may_move(
-  setup: Setup,
-  point: OperatingPoint,
-  smoothed: Advance?,
-  held: Advance?,
-  is_rough: Bool,
-) -> Bool {
-  opaque
-  before = smoothed else return held is none
-  held is some(advance)
-    and advance <= before
-    and is_acceptable(setup, point, advance)
-    and if is_rough { has_nothing_later(setup, point, advance) }
-}
-
-spec fn is_held_ladder(
-  setup: Setup,
-  point: OperatingPoint,
-  smoothed: Advance?,
-  shift: Shift,
-  ladder: [Advance],
-) -> Bool {
-  opaque
-  before = smoothed else return ladder.is_empty()
-  ladder.first() is some(latest)
-    and has_nothing_later(setup, point, latest)
-    and every advance in ladder {
-      is_acceptable(setup, point, advance)
-        and advance <= before
-        and (advance <= before - shift or advance == latest)
-    }
-}
-
-// The ladder has the angle asked for if it's acceptable, and a step on the way to each better one
-// that's later than that.
-spec fn skips_nothing(
-  setup: Setup,
-  point: OperatingPoint,
-  smoothed: Advance?,
-  shift: Shift,
-  ladder: [Advance],
-) -> Bool {
-  opaque
-  before = smoothed else return true
-  asked = before - shift
-  (every advance: Advance {
-    if advance == asked and is_acceptable(setup, point, advance) { ladder.has(advance) }
-  })
-    and every entry in ladder {
-      every advance: Advance {
-        if entry < asked and advance < asked and improves_on(setup, point, advance, entry) {
-          any next in ladder { entry < next <= advance }
-        }
-      }
-    }
-}
-
-// The choices that are later than the angle asked for, and then that angle if it's acceptable. With
-// none of those, the cell can only take its latest choice.
-fn Survey.held_ladder(self, smoothed: Advance?, shift: Shift) -> Ladder {
-  claim every setup: Setup {
-    if @is_right(setup) and @lists_acceptable(setup) and @offers(smoothed, false) {
-      is_held_ladder(setup, @point, smoothed, shift, result)
-    }
-  }
-
-  claim every setup: Setup {
-    if @is_right(setup) and @misses_nothing(setup) and @lists_acceptable(setup) {
-      skips_nothing(setup, @point, smoothed, shift, result)
-    }
-  }
-
-  asked = (smoothed else return []) - shift
-  later = @ladder().filter(advance => advance < asked)
-  prove every choice in @choices {
-    if choice.advance < asked { later.has(choice.advance) }
-  }
-
-  if @acceptable.first_where(advance => advance == asked) is some(top) { return later + [top] }
-  if later.is_empty() and @choices.first() is some(latest) { return [latest.advance] }
-  later
-}
 
 fn Survey.finish(self, setup: Setup, smoothed: Advance?, held: Advance?, is_rough: Bool) -> Cell {
   proved require @is_right(setup) and @misses_nothing(setup) and @offers(smoothed, false)
