@@ -117,3 +117,48 @@ proof fn ladder_is_shifted(
   require not asks_for_gap(setup, found.point, smoothed, shift)
   claim smoothing.is_shifted(smoothed, shift, is_rough, ladder)
 }
+
+proof fn no_retard_moves_nothing(setup: Setup, cells: Grid<Cell>) {
+  require has_right_cells(setup, cells) and delays_least(setup, cells)
+  require overshoots_only_for_gap(setup, cells, 0)
+  claim every row in 0..cells.size {
+    every cell in cells[row] { cell.advance() == cell.smoothed() }
+  }
+
+  prove every row in 0..cells.size {
+    every cell in cells[row] { not asks_for_gap(setup, cell.point, cell.smoothed(), 0) }
+  }
+}
+
+proof fn smoothing_is_unique(setup: Setup, first: Grid<Cell>, second: Grid<Cell>) {
+  require has_right_cells(setup, first) and delays_least(setup, first)
+  require has_right_cells(setup, second) and delays_least(setup, second)
+  claim every row, cells in first {
+    every column, cell in cells {
+      identical(cell.point, second[row][column].point)
+        and cell.smoothed() == second[row][column].smoothed()
+    }
+  }
+
+  prove every row, cells in first {
+    every column, cell in cells { identical(cell.point, second[row][column].point) }
+  }
+
+  prove is_smoothed(setup, first, smoothed_of(second))
+  prove is_smoothed(setup, second, smoothed_of(first))
+  prove is_no_earlier(smoothed_of(second), first) and is_no_earlier(smoothed_of(first), second)
+}
+
+proof fn tables_agree(setup: Setup, plain: Grid<Cell>, held: Grid<Cell>) {
+  require has_right_cells(setup, plain) and delays_least(setup, plain)
+  require has_right_cells(setup, held) and delays_least(setup, held)
+  require overshoots_only_for_gap(setup, plain, 0)
+  require every row, cells in plain {
+    every column, cell in cells { identical(held[row][column].entry?.best, cell.entry?.best) }
+  }
+
+  claim only_delays(plain, held)
+
+  no_retard_moves_nothing(setup, plain)
+  smoothing_is_unique(setup, plain, held)
+}

@@ -193,3 +193,13 @@ fn Survey.held_ladder(self, smoothed: Advance?, shift: Shift) -> Ladder {
   if later.is_empty() and @choices.first() is some(latest) { return [latest.advance] }
   later
 }
+
+pub proof fn retard_only_delays(setup: Setup, retard: Retard) {
+  claim if build(setup, 0) returns plain and build(setup, retard) returns held {
+    only_delays(plain, held)
+  }
+
+  if build(setup, 0) returns plain and build(setup, retard) returns held {
+    tables_agree(setup, plain, held)
+  }
+}

@@ -361,3 +361,17 @@ spec fn is_held_by(
     faults.has(verdict) == (is_fault and has_later_verdict(setup, point, entry, verdict))
   }) and faults.is_empty() == every advance: Advance { not is_later(setup, entry, advance) }
 }
+
+// Each cell has the best choice and the smoothed angle that it has in the plain table, and its
+// entry is no earlier.
+spec fn only_delays(plain: Grid<Cell>, held: Grid<Cell>) -> Bool {
+  opaque
+  held.size == plain.size and every row, cells in plain {
+    held[row].size == cells.size and every column, cell in cells {
+      other = held[row][column]
+      identical(other.entry?.best, cell.entry?.best)
+        and other.smoothed() == cell.advance()
+        and if other.entry is some(entry) { entry.final.advance <= entry.smoothed }
+    }
+  }
+}

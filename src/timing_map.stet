@@ -46,6 +46,8 @@ pub fn build(setup: Setup, retard: Retard = 0) -> Grid<Cell> {
     is_retarded(setup, result, shift) and overshoots_only_for_gap(setup, result, shift)
   }
 
+  claim if succeeds { has_best_choices(survey_all(setup), result) }
+
   surveys = survey_all(setup)
   smoothed = smooth(setup, surveys)
   advances = hold_back(setup, surveys, smoothed, setup.controller.round_up(retard))
@@ -57,6 +59,7 @@ pub fn build(setup: Setup, retard: Retard = 0) -> Grid<Cell> {
     cells[row].size == surveys[row].size and every column, cell in cells[row] {
       cell.advance() == advances[row][column]
         and cell.smoothed() == smoothed[row][column]
+        and identical(cell.entry?.best, surveys[row][column].choices.last())
         and cell.is_rough() == setup.smoothing.is_rough(advances, row, column)
     }
   }
@@ -70,6 +73,14 @@ pub fn build(setup: Setup, retard: Retard = 0) -> Grid<Cell> {
   prove identical(advances_of(cells), advances)
   prove identical(smoothed_of(cells), smoothed)
   cells
+}
+
+spec fn has_best_choices(surveys: Grid<Survey>, cells: Grid<Cell>) -> Bool {
+  cells.size == surveys.size and every row in 0..cells.size {
+    cells[row].size == surveys[row].size and every column, cell in cells[row] {
+      identical(cell.entry?.best, surveys[row][column].choices.last())
+    }
+  }
 }
 
 fn survey_all(setup: Setup) -> Grid<Survey> {
@@ -183,6 +194,7 @@ fn finish_row(
         and cell.is_right(setup)
         and cell.advance() == advances[row][column]
         and cell.smoothed() == smoothed[column]
+        and identical(cell.entry?.best, surveys[column].choices.last())
         and cell.is_rough() == setup.smoothing.is_rough(advances, row, column)
     }
   }
@@ -342,7 +354,10 @@ fn Survey.finish(self, setup: Setup, smoothed: Advance?, held: Advance?, is_roug
   claim succeeds
   claim if held is some(entry) { sweep.run_trial(advance: entry) returned _ }
   claim if succeeds { identical(result.point, @point) and result.is_right(setup) }
-  claim if succeeds { result.smoothed() == smoothed }
+  claim if succeeds {
+    result.smoothed() == smoothed and identical(result.entry?.best, @choices.last())
+  }
+
   claim if succeeds {
     result.advance() == held and result.is_rough() == (is_rough and held is not none)
   }
