@@ -146,7 +146,6 @@ proof fn smoothing_is_unique(setup: Setup, first: Grid<Cell>, second: Grid<Cell>
 
   prove is_smoothed(setup, first, smoothed_of(second))
   prove is_smoothed(setup, second, smoothed_of(first))
-  prove is_no_earlier(smoothed_of(second), first) and is_no_earlier(smoothed_of(first), second)
 }
 
 proof fn tables_agree(setup: Setup, plain: Grid<Cell>, held: Grid<Cell>) {
