@@ -94,6 +94,40 @@ and `exhaust` a marked cell's candidates have, such as `knock+exhaust` at 1000 r
 For a rough cell, it lists those of the candidates later than its entry, or reads `range` if there are
 no such candidates. Both rough cells above are held by `exhaust`. For an `ok` cell, it's empty.
 
+## Holding the spark back for the first bench run
+A real engine may knock sooner than predicted, so you may want to start with the whole table later.
+`build` takes `--retard DEG` in all three formats. DEG is from 0 to 30 crank degrees, with at most 8
+decimal places, and is rounded up to a whole number of the controller's steps.
+
+    $ tmp/sparkmap build examples/engine.json --retard 3
+    Spark advance, in degrees before top dead center
+
+    kPa/rpm     1000     2000     3000     4000     5000     6000
+         30  15.75 D  21.75 D  27.75 D  33.75 D  39.00 D  39.00 D
+         50  13.50 D  19.50 D  25.50 D  31.50 D  35.25 D  38.25 D
+         70  12.00 D  18.00 D  24.00 D  30.00 D  33.00 D  35.25 D
+         90   9.75 D  15.75 D  21.75 D  27.75 D  31.50 D  33.75 D
+        110   3.75 D   9.75 D  15.75 D  21.75 D  27.75 D  32.25 D
+        130  -0.75 D   5.25 D  11.25 D  17.25 D  23.25 D  29.25 D
+
+    D  delayed by --retard
+
+An entry that has moved gets the letter `D`. In `--format cells` its `limit` is `retard`, and its
+numbers are those at its new angle. Marked cells and the `best_` columns don't change.
+
+**An entry is only delayed to an acceptable angle, so some may get less than you asked for.** A later
+spark has a hotter exhaust, and can burn late, knock or leave the controller's range. If the angle
+that you asked for isn't acceptable:
+- The entry goes further if a later angle is acceptable, and its neighbors follow as far as the jumps
+  need.
+- Otherwise it stops at its latest acceptable angle, and keeps its letter if it was there already. If
+  that leaves it too far ahead of a neighbor, it's rough.
+
+A line on standard error counts the entries that fell short. It doesn't change the exit code. With
+examples/boosted.json and `--retard 3`, the exhaust limit stops all four at 160 kPa:
+
+    sparkmap: entries that can't be delayed as far as --retard asks: 4
+
 ## The setup file
 Start from [examples/engine.json](examples/engine.json). Every field is required, except the limits.
 
@@ -116,26 +150,34 @@ out pumping and friction. On four cores, a 16 × 16 table with 65 angles takes a
 32 × 32 table with 481 angles about 50.
 
 ## What's proved, and what's tested
-These are proved of every table that's built, taking the simulation's numbers as given:
+These are proved of every table that's built, with any retard or none, taking the simulation's numbers
+as given:
 - Every entry is a whole multiple of the step, inside the controller's range.
 - Every entry is simulated again at its final angle, where it keeps the knock margin and each limit
   that you gave, and its burn ends in time. That includes rough cells. Each run also checks that result.
 - No entry fires earlier than a candidate that has the verdict `knock`, `pressure` or `exhaust`, and
   as much torque or more.
-- Every entry has more torque than each later candidate whose burn ends in time.
+- Every entry that `--retard` hasn't moved has more torque than each later candidate whose burn ends
+  in time.
 - A cell's best choice has the most torque of its acceptable angles, and its entry is never earlier.
 - A cell is marked exactly when it has no acceptable angle.
 - A cell is flagged as rough exactly when it's ahead of a neighbor by more than the allowed jump, and
   then it has no later acceptable angle.
-- Any acceptable angle with more torque than a cell's entry would be too far ahead of a neighbor.
+- Before any retard, an acceptable angle with more torque than a cell's entry would be too far ahead
+  of a neighbor.
 - Smoothing delays no more than it must. Of all the tables that are smooth in the same way, and whose
   entries are acceptable and have more torque than each later acceptable angle, none has an earlier
-  spark in any cell.
-- A cell's letter is true, as is its `limit` in `--format cells`. It's `S` exactly when an acceptable
-  angle has more torque than the entry. Otherwise it describes the candidate with the most torque,
-  or the latest of them in a tie. That one has the verdict `knock` (`K`), `late_burn` (`B`),
-  `pressure` (`P`) or `exhaust` (`E`), or else is the entry, at an end of the range (`R`) or inside it
-  (`T`).
+  spark in any cell than this one has before any retard.
+- Compared with a retard of 0, a retard makes no spark earlier, and changes no cell's best choice.
+- Each entry is delayed by at least the retard, rounded up to whole steps, unless it has no later
+  acceptable angle. If it's delayed by more, the angle asked for isn't acceptable, or would be too far
+  ahead of a neighbor. No entry is delayed by more, unless some cell has to pass over the angle asked
+  for to reach an acceptable one.
+- A cell's letter is true, as is its `limit` in `--format cells`. It's `D` exactly when the retard has
+  moved the entry. If it hasn't, it's `S` exactly when an acceptable angle has more torque than the
+  entry. Otherwise it describes the candidate with the most torque, or the latest of them in a tie.
+  That one has the verdict `knock` (`K`), `late_burn` (`B`), `pressure` (`P`) or `exhaust` (`E`), or
+  else is the entry, at an end of the range (`R`) or inside it (`T`).
 - A cell's `held_by` names each of those four verdicts that its candidates have, and no other. For a
   rough cell, that's the candidates later than its entry, and it reads `range` exactly when there are
   none. For an `ok` cell, it's empty.
@@ -149,8 +191,9 @@ with a warning or 0 without. The proofs cover runs that finish. They don't rule 
 Of what's printed, the proofs cover only each cell's letter, `limit`, `status` and `held_by`, and a
 rough cell's `!`. That a cell is printed with its own angle, or with `none` if it's marked, is only
 tested. So are the other numbers, that no other cell has a `!`, that `held_by` is in order with no
-repeats, the layout and the legend, reading the command line and the setup with its limits, and what
-counts as an overflow.
+repeats, the layout and the legend, the line that counts the entries that a retard left short, reading
+the command line with its retard and the setup with its limits, that `--retard 0` prints just what no
+option does, and what counts as an overflow.
 
 The physics is only tested, and that includes the peak pressure and the exhaust temperature: against
 the Otto cycle, worked examples, and a separate Runge-Kutta solution of the same equations. That
