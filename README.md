@@ -150,50 +150,66 @@ out pumping and friction. On four cores, a 16 × 16 table with 65 angles takes a
 32 × 32 table with 481 angles about 50.
 
 ## What's proved, and what's tested
-These are proved of every table that's built, with any retard or none, taking the simulation's numbers
-as given:
+A *candidate* is an angle that the controller can use. A cell's *best choice* is the one that it picks
+by itself, and its *entry* is where it ends up, after smoothing and any retard.
+
+The rules below are proved of every table that's built. They take the simulation's numbers as given,
+and they're about the table as it's worked out: **reading your input and printing the table are only
+tested.** The proofs cover runs that finish, and don't rule out a crash.
+
+Entries:
 - Every entry is a whole multiple of the step, inside the controller's range.
-- Every entry is simulated again at its final angle, where it keeps the knock margin and each limit
-  that you gave, and its burn ends in time. That includes rough cells. Each run also checks that result.
-- No entry fires earlier than a candidate that has the verdict `knock`, `pressure` or `exhaust`, and
-  as much torque or more.
-- Every entry that `--retard` hasn't moved has more torque than each later candidate whose burn ends
-  in time.
+- Every entry, even a rough one, is simulated again at its final angle. There it keeps the knock margin
+  and each limit that you gave, and its burn ends in time. Each run also checks that result.
+- No entry fires earlier than a candidate that has as much torque or more and the verdict `knock`,
+  `pressure` or `exhaust`.
+- Unless `--retard` has moved it, an entry has more torque than each later candidate whose burn ends in
+  time. Its torque may still be low, or negative.
 - A cell's best choice has the most torque of its acceptable angles, and its entry is never earlier.
 - A cell is marked exactly when it has no acceptable angle.
-- A cell is flagged as rough exactly when it's ahead of a neighbor by more than the allowed jump, and
-  then it has no later acceptable angle.
-- Before any retard, an acceptable angle with more torque than a cell's entry would be too far ahead
-  of a neighbor.
-- Smoothing delays no more than it must. Of all the tables that are smooth in the same way, and whose
-  entries are acceptable and have more torque than each later acceptable angle, none has an earlier
-  spark in any cell than this one has before any retard.
-- Compared with a retard of 0, a retard makes no spark earlier, and changes no cell's best choice.
-- Each entry is delayed by at least the retard, rounded up to whole steps, unless it has no later
-  acceptable angle. If it's delayed by more, the angle asked for isn't acceptable, or would be too far
-  ahead of a neighbor. No entry is delayed by more, unless some cell has to pass over the angle asked
-  for to reach an acceptable one.
-- A cell's letter is true, as is its `limit` in `--format cells`. It's `D` exactly when the retard has
-  moved the entry. If it hasn't, it's `S` exactly when an acceptable angle has more torque than the
-  entry. Otherwise it describes the candidate with the most torque, or the latest of them in a tie.
-  That one has the verdict `knock` (`K`), `late_burn` (`B`), `pressure` (`P`) or `exhaust` (`E`), or
-  else is the entry, at an end of the range (`R`) or inside it (`T`).
-- A cell's `held_by` names each of those four verdicts that its candidates have, and no other. For a
-  rough cell, that's the candidates later than its entry, and it reads `range` exactly when there are
-  none. For an `ok` cell, it's empty.
-- A cell's `status` is true, a rough cell has its `!`, and there's a warning exactly when some cell is
-  marked or rough.
+- A cell is rough exactly when it's ahead of a neighbor by more than the allowed jump. It then has no
+  later acceptable angle.
 
-It's also proved that a valid setup is refused a table exactly when one of its simulations reports an
-overflow, and that a command's exit code is 2 if it fails, 3 if its results are lost, and otherwise 1
-with a warning or 0 without. The proofs cover runs that finish. They don't rule out a crash.
+Smoothing, before any retard:
+- An entry gives up torque only for a neighbor: each acceptable angle with more torque would be too far
+  ahead of one.
+- Smoothing delays no more than it must. No other table has an earlier spark in any cell, if it keeps
+  the same rule for jumps, and each of its entries is acceptable and has more torque than the later
+  acceptable angles.
 
-Of what's printed, the proofs cover only each cell's letter, `limit`, `status` and `held_by`, and a
-rough cell's `!`. That a cell is printed with its own angle, or with `none` if it's marked, is only
-tested. So are the other numbers, that no other cell has a `!`, that `held_by` is in order with no
-repeats, the layout and the legend, the line that counts the entries that a retard left short, reading
-the command line with its retard and the setup with its limits, that `--retard 0` prints just what no
-option does, and what counts as an overflow.
+`--retard`:
+- Compared with a retard of 0, it makes no spark earlier, and changes no cell's best choice.
+- Each entry is delayed by at least the retard, rounded up to whole steps, unless it ends at its latest
+  acceptable angle.
+- An entry is delayed by more only if the angle asked for isn't acceptable, or would be too far ahead
+  of a neighbor. That never happens unless some cell has to skip the angle asked for to reach an
+  acceptable one. The extra delay can be large, and there's no warning of it.
+
+What you're told about a cell:
+- Its letter is true, as is its `limit` in `--format cells`. It's `D` exactly when the retard has moved
+  the entry. Otherwise it's `S` exactly when an acceptable angle has more torque than the entry.
+- Any other letter describes the candidate with the most torque, or the latest of them in a tie. `K`,
+  `B`, `P` and `E` give that candidate's verdict. `R` and `T` mean that it's the entry, at an end of the
+  range or inside it.
+- `held_by` names exactly those of `knock`, `late_burn`, `pressure` and `exhaust` that a marked cell's
+  candidates have, or those later than a rough cell's entry. It reads `range` exactly when there are no
+  such candidates, and is empty for an `ok` cell.
+- Its `status` is true, and a rough cell has its `!` in the text table. `--format csv` has no letters
+  and no `!`, so there only the warning and the exit code tell you that some cell is rough.
+
+The command:
+- A valid setup is refused a table exactly when one of its simulations reports an overflow.
+- There's a warning exactly when some cell is marked or rough.
+- Once the command line is accepted, the exit code is 2 if the command fails, and 3 if its results are
+  lost. Otherwise it's 1 with a warning, and 0 without.
+
+These are only tested:
+- Reading the command line and the setup, including the retard and the limits, and the exit code for a
+  bad command line.
+- That each cell is printed in its place, with its own angle and numbers, or with `none` if it's marked.
+  That only a rough cell has a `!`, and that `held_by` is in order with no repeats.
+- The legend, the counts on standard error, and all that `sweep` and `trace` print.
+- That `--retard 0` prints just what no option does, and what counts as an overflow.
 
 The physics is only tested, and that includes the peak pressure and the exhaust temperature: against
 the Otto cycle, worked examples, and a separate Runge-Kutta solution of the same equations. That
