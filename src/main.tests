@@ -4,7 +4,7 @@ import server/scenarios { CommandResult, run_command, start_command }
 import ./controller { Controller }
 import ./limits { Limits }
 import ./samples {
-  boosted_file, boosted_setup, constant_delay, rough_setup, small_setup, wide_setup,
+  boosted_file, boosted_setup, constant_delay, rough_setup, sample_file, small_setup, wide_setup,
 }
 
 // The machine has the setup in engine.json.
@@ -641,5 +641,63 @@ test "a sweep and a trace take no retard" with scenarios {
       expect run_command("{command} --rpm 3000 --kpa 130 --retard 3")
         == CommandResult { exit_code: 2, stderr }
     }
+  })
+}
+
+// Each command that reads the setup.
+const commands: List<Text> = [
+  "build engine.json",
+  "sweep engine.json --rpm 1000 --kpa 130",
+  "trace engine.json --rpm 1000 --kpa 130 --advance 3",
+]
+
+// The machine has the first example in engine.json, with one piece replaced.
+fn with_slip(piece: Str, replacement: Str, scene: fn()) {
+  with_setup(small_setup, () => {
+    scenarios.write_file("engine.json", sample_file.replace(piece, replacement))
+    scene()
+  })
+}
+
+test "a temperature below 200 K is refused by name, with its unit" with scenarios {
+  (field, kelvin) = each(("charge.temperature_k", "330"), ("heat_loss.wall_temperature_k", "420"))
+  stderr = "sparkmap: \"engine.{field}\": must be 200 or more, in kelvin (K)\n"
+  with_slip(kelvin, each("57", "199.999", "0", "-20"), () => {
+    for command in commands {
+      expect run_command(command) == CommandResult { exit_code: 2, stderr }
+    }
+  })
+}
+
+test "a load below 5 kPa is refused by name, with its unit" with scenarios {
+  stderr = "sparkmap: \"loads_kpa[0]\": must be 5 or more, in kPa\n"
+  with_slip("[30, 50, 70, 90, 110, 130]", each("[0.9, 1.3]", "[4.999, 130]", "[0, 130]"), () => {
+    for command in commands {
+      expect run_command(command) == CommandResult { exit_code: 2, stderr }
+    }
+  })
+}
+
+test "--kpa is refused below 5, with its unit, and accepted at 5" with scenarios {
+  command = each("sweep engine.json --rpm 1000", "trace engine.json --rpm 1000 --advance 3")
+  stderr = "sparkmap: --kpa: must be 5 or more, in kPa (see --help)\n"
+  with_setup(small_setup, () => {
+    for kpa in ["1.3", "4.999", "0", "-30"] {
+      expect run_command("{command} --kpa {kpa}") == CommandResult { exit_code: 2, stderr }
+    }
+
+    expect run_command("{command} --kpa 5").exit_code == 0
+  })
+}
+
+test "exactly 200 K and 5 kPa are accepted" with scenarios {
+  var setup = bench_setup([1000.0], [5.0, 130.0])
+  setup.engine.charge.temperature_k = 200.0
+  setup.engine.heat_loss.wall_temperature_k = 200.0
+  setup.controller.angle_step_deg = 6
+  setup.smoothing.max_load_jump_deg = 360
+  with_setup(setup, () => {
+    expect run_command("build engine.json --format csv")
+      == CommandResult { exit_code: 0, stdout: "kPa/rpm,1000\n5,30\n130,12\n" }
   })
 }
