@@ -83,6 +83,12 @@ type Cycle {
 }
 
 fn Cycle.new(engine: Engine, point: OperatingPoint, advance_deg: F64) -> Cycle {
+  // Every simulation starts here. A number in Celsius or in bar would hide knock, so whatever reads
+  // one has to have refused it.
+  proved require engine.charge.temperature_k >= 200.0
+  proved require engine.heat_loss.wall_temperature_k >= 200.0
+  proved require point.load_kpa >= 5.0
+
   flame = engine.burn.flame(point, advance_deg)
   if not flame.end_deg.is_finite() { fail Overflow { point } }
 
