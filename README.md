@@ -145,6 +145,11 @@ Start from [examples/engine.json](examples/engine.json). Every field is required
 | `smoothing` | How far apart entries may be, at neighboring speeds and at neighboring loads. 360 turns it off. |
 | `speeds_rpm`, `loads_kpa` | The table's axes, rising. Load is the absolute pressure in the cylinder as the intake closes. |
 
+Temperatures are in kelvin, and pressures in kPa. `temperature_k` and `wall_temperature_k` must be 200
+or more, and each of `loads_kpa`, like `--kpa`, must be 5 or more. **These bounds can't catch every
+wrong unit.** A wall at 220 °C passes, as does a load in psi, and `reference_kpa` and the limits only
+have to be above 0.
+
 Torque is one cylinder's indicated work between the valve events, over a four-stroke cycle. It leaves
 out pumping and friction. On four cores, a 16 × 16 table with 65 angles takes about 2 seconds, and a
 32 × 32 table with 481 angles about 50.
@@ -198,6 +203,7 @@ What you're told about a cell:
   and no `!`, so there only the warning and the exit code tell you that some cell is rough.
 
 The command:
+- No simulation starts with a charge or a wall below 200 K, or with a load below 5 kPa.
 - A valid setup is refused a table exactly when one of its simulations reports an overflow.
 - There's a warning exactly when some cell is marked or rough.
 - Once the command line is accepted, the exit code is 2 if the command fails, and 3 if its results are

@@ -9,11 +9,12 @@ test "the burn starts one delay after the spark" {
 }
 
 test "speed and light load stretch both the delay and the duration" {
+  burn = Burn { ..sample_burn, reference_kpa: 200.0 }
   doubled = each(
-    OperatingPoint { ..full_load, speed_rpm: 2000.0 * 16.0 },
-    OperatingPoint { ..full_load, load_kpa: 100.0 / 32.0 },
+    OperatingPoint { speed_rpm: 2000.0 * 16.0, load_kpa: 200.0 },
+    OperatingPoint { speed_rpm: 2000.0, load_kpa: 200.0 / 32.0 },
   )
-  flame = sample_burn.flame(doubled, 20.0)
+  flame = burn.flame(doubled, 20.0)
   expect is_close(flame.start_deg, -12.0)
   expect is_close(flame.end_deg, 92.0)
 }

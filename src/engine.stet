@@ -5,7 +5,7 @@ import ./cylinder { Cylinder }
 import ./heat_loss { HeatLoss }
 import ./knock { Knock }
 import ./limits { Limits }
-import ./quantities { AboveOne, NonzeroFraction, Positive, ProperFraction }
+import ./quantities { AboveOne, NonzeroFraction, Positive, ProperFraction, Temperature }
 
 pub data Engine {
   cylinder: Cylinder,
@@ -18,7 +18,7 @@ pub data Engine {
 
 // The gas that's trapped as the intake valve closes. It's ideal, and its properties are constant.
 pub data Charge {
-  temperature_k: Positive,
+  temperature_k: Temperature,
   gamma: AboveOne,
   gas_constant_j_per_kg_k: Positive,
   residual_fraction: ProperFraction,

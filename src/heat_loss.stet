@@ -1,9 +1,9 @@
 // Woschni's correlation for the heat that passes between the gas and the cylinder's wall.
 import json { Json }
-import ./quantities { NonNegative, Positive }
+import ./quantities { NonNegative, Temperature }
 
 pub data HeatLoss {
-  wall_temperature_k: Positive,
+  wall_temperature_k: Temperature,
   scale: NonNegative,
   c1: NonNegative,
   c2: NonNegative,

@@ -3,7 +3,7 @@ import cli
 import io
 import ./controller { Retard }
 import ./cycle { State }
-import ./quantities { Finite, OperatingPoint, Positive }
+import ./quantities { Finite, Load, OperatingPoint, Positive }
 import ./report
 import ./setup { Setup }
 import ./sweep
@@ -26,12 +26,12 @@ data BuildOptions {
 
 data SweepOptions {
   rpm: Positive,  // the engine's speed
-  kpa: Positive,  // the load, as an absolute pressure
+  kpa: Load,      // the load, as an absolute pressure
 }
 
 data TraceOptions {
   rpm: Positive,    // the engine's speed
-  kpa: Positive,    // the load, as an absolute pressure
+  kpa: Load,        // the load, as an absolute pressure
   advance: Finite,  // the spark, in degrees before top dead center
 }
 

@@ -471,7 +471,7 @@ test "a rough cell isn't held by the faults of earlier sparks" with scenarios {
 }
 
 // The first example, at other speeds and loads.
-fn bench_setup(take speeds_rpm: setup.Axis, take loads_kpa: setup.Axis) -> Setup {
+fn bench_setup(take speeds_rpm: setup.Axis<Positive>, take loads_kpa: setup.Axis<Load>) -> Setup {
   controller = Controller { ..wide_setup.controller, max_advance_deg: 42 }
   Setup { ..wide_setup, controller, speeds_rpm, loads_kpa }
 }

@@ -10,5 +10,12 @@ pub type ProperFraction = F64 where 0.0 <= it < 1.0, "must be 0 or more, and bel
 // A crank angle between the dead centers, in degrees from the top one.
 pub type WithinStroke = F64 where 0.0 < it <= 180.0, "must be above 0 and at most 180"
 
-// The load is the absolute pressure in the cylinder as the intake valve closes.
-pub data OperatingPoint { speed_rpm: Positive, load_kpa: Positive }
+// A number in Celsius is likely to be below this bound.
+pub type Temperature = F64
+  where it >= 200.0 and it.is_finite(), "must be 200 or more, in kelvin (K)"
+
+// The absolute pressure in the cylinder as the intake valve closes. One in bar is likely to be
+// below this bound.
+pub type Load = F64 where it >= 5.0 and it.is_finite(), "must be 5 or more, in kPa"
+
+pub data OperatingPoint { speed_rpm: Positive, load_kpa: Load }

@@ -3,10 +3,10 @@ import json { Json }
 import scan
 import ./controller { Controller }
 import ./engine { Engine }
-import ./quantities { Positive }
+import ./quantities { Load, Positive }
 import ./smoothing { Smoothing }
 
-pub type Axis = List<Positive>
+pub type Axis<T: Ordered> = List<T>
   where not it.is_empty() and every at in 1..it.size { it[at - 1] < it[at] },
     "must have at least one value, with each above the one before"
 
@@ -14,8 +14,8 @@ pub data Setup {
   engine: Engine,
   controller: Controller,
   smoothing: Smoothing,
-  speeds_rpm: Axis,
-  loads_kpa: Axis,
+  speeds_rpm: Axis<Positive>,
+  loads_kpa: Axis<Load>,
 }
   where engine.cylinder.is_closed_at(-F64(controller.min_advance_deg))
       and engine.cylinder.is_closed_at(-F64(controller.max_advance_deg)),

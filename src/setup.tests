@@ -41,8 +41,8 @@ fn accepted_values(field: Str) -> List<F64> {
 
 test "each of the engine's constants has the range that its meaning allows" {
   for field in [
-    "bore_mm", "stroke_mm", "temperature_k", "gas_constant_j_per_kg_k", "air_fuel_ratio",
-    "fuel_mj_per_kg", "a", "duration_deg", "reference_rpm", "reference_kpa", "wall_temperature_k",
+    "bore_mm", "stroke_mm", "gas_constant_j_per_kg_k", "air_fuel_ratio",
+    "fuel_mj_per_kg", "a", "duration_deg", "reference_rpm", "reference_kpa",
     "scale_ms", "octane",
   ] {
     expect accepted_values(field) == [0.5, 1.0, 1.5]
@@ -56,6 +56,7 @@ test "each of the engine's constants has the range that its meaning allows" {
     expect accepted_values(field) == [-0.5, 0.0, 0.5, 1.0, 1.5]
   }
 
+  for field in ["temperature_k", "wall_temperature_k"] { expect accepted_values(field).is_empty() }
   for field in ["compression_ratio", "gamma"] { expect accepted_values(field) == [1.5] }
   for field in ["residual_fraction", "margin"] { expect accepted_values(field) == [0.0, 0.5] }
   for field in ["combustion_efficiency", "watch_until_burned"] {

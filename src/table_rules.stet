@@ -322,7 +322,7 @@ spec fn can_simulate(setup: Setup, point: OperatingPoint) -> Bool {
   }
 }
 
-spec fn can_simulate_row(setup: Setup, load_kpa: Positive) -> Bool {
+spec fn can_simulate_row(setup: Setup, load_kpa: Load) -> Bool {
   opaque
   every speed_rpm in setup.speeds_rpm {
     can_simulate(setup, OperatingPoint { speed_rpm, load_kpa })

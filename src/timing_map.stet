@@ -4,7 +4,7 @@ part table_retard, table_rules, table_lemmas
 
 import parallel
 import ./controller { Advance, Degrees, Retard, Shift }
-import ./quantities { OperatingPoint, Positive }
+import ./quantities { Load, OperatingPoint }
 import ./setup { Setup }
 import ./smoothing { Grid, Jump, Ladder }
 import ./sweep { Limit, Trial, Verdict }
@@ -104,7 +104,7 @@ spec fn is_surveyed(setup: Setup, load_kpa: F64, cells: [Survey]) -> Bool {
   }
 }
 
-fn survey_row(setup: Setup, load_kpa: Positive) -> List<Survey> {
+fn survey_row(setup: Setup, load_kpa: Load) -> List<Survey> {
   claim succeeds == can_simulate_row(setup, load_kpa)
   claim if succeeds { is_surveyed(setup, load_kpa, result) }
 
