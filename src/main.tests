@@ -6,6 +6,7 @@ import ./limits { Limits }
 import ./samples {
   boosted_file, boosted_setup, constant_delay, rough_setup, sample_file, small_setup, wide_setup,
 }
+import ./smoothing { Smoothing }
 
 // The machine has the setup in engine.json.
 fn with_setup(setup: Setup, scene: fn()) {
@@ -699,5 +700,38 @@ test "exactly 200 K and 5 kPa are accepted" with scenarios {
   with_setup(setup, () => {
     expect run_command("build engine.json --format csv")
       == CommandResult { exit_code: 0, stdout: "kPa/rpm,1000\n5,30\n130,12\n" }
+  })
+}
+
+test "a cell that pressure holds reads P, though its torque peak knocks" with scenarios {
+  var setup = Setup { ..boosted_setup, speeds_rpm: [2000.0, 4000.0], loads_kpa: [160.0, 200.0] }
+  setup.smoothing = Smoothing { max_speed_jump_deg: 360, max_load_jump_deg: 360 }
+  stdout = """
+    Spark advance, in degrees before top dead center
+
+    kPa/rpm    2000    4000
+        160   9.0 K  19.5 P
+        200  none K  none K
+
+    K     held by the knock margin
+    P     held by the pressure limit
+    none  no angle is acceptable
+
+    """
+  stderr = "sparkmap: cells with no acceptable angle: 2; cells left rough: 0\n"
+  with_setup(setup, () => {
+    expect run_command("build engine.json") == CommandResult { exit_code: 1, stdout, stderr }
+  })
+}
+
+test "the list of cells names the limit that holds a best choice, even once it's smoothed"
+    with scenarios {
+  with_setup(Setup { ..boosted_setup, speeds_rpm: [2000.0, 4000.0], loads_kpa: [160.0] }, () => {
+    ran = run_command("build engine.json --format cells")
+    expect ran.stdout.lines()[1..] == [
+      "2000,160,ok,knock,9.0,68.355,0.8805,6432,1597.1,knock,9.0,68.355,0.8805,6432,1597.1,",
+      "4000,160,ok,smoothing,18.0,71.463,0.6362,6968,1620.4,pressure,19.5,72.033,0.7035,7292,1605.3,",
+    ]
+    expect ran.exit_code == 0 and ran.stderr == ""
   })
 }
