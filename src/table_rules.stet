@@ -76,7 +76,33 @@ spec fn is_peak(setup: Setup, point: OperatingPoint, peak: Trial) -> Bool {
   }
 }
 
-// The limit is what rules out the peak. If nothing does, the chosen angle is the peak.
+// The candidate beats the best choice, by more torque or by as much at a later angle, and it isn't
+// too early.
+spec fn is_rival(setup: Setup, point: OperatingPoint, best: Advance, advance: Advance) -> Bool {
+  setup.controller.can_use(advance)
+    and sweep.run_trial(setup.engine, point, best) returns chosen
+    and sweep.run_trial(setup.engine, point, advance) returns other
+    and (other.torque_nm() > chosen.torque_nm()
+      or (other.torque_nm() == chosen.torque_nm() and advance < best))
+    and if other.is_acceptable() { is_acceptable(setup, point, advance) }
+}
+
+// Each other rival is further from the best choice, or as far and earlier.
+spec fn is_nearest_rival(
+  setup: Setup,
+  point: OperatingPoint,
+  best: Advance,
+  nearest: Advance,
+) -> Bool {
+  is_rival(setup, point, best, nearest) and every advance: Advance {
+    if is_rival(setup, point, best, advance) {
+      ((nearest - best).abs(), nearest) <= ((advance - best).abs(), advance)
+    }
+  }
+}
+
+// The limit is what rules out the best choice's nearest rival, or the peak if there's no choice. A
+// choice that has no rival is the peak.
 pub spec fn is_limited_by(
   setup: Setup,
   point: OperatingPoint,
@@ -86,13 +112,17 @@ pub spec fn is_limited_by(
   opaque
   any advance: Advance {
     setup.controller.can_use(advance)
-      and sweep.run_trial(setup.engine, point, advance) returns peak
-      and is_peak(setup, point, peak)
+      and sweep.run_trial(setup.engine, point, advance) returns trial
+      and (if chosen is some(best) and best != advance {
+        is_nearest_rival(setup, point, best, advance)
+      } else {
+        is_peak(setup, point, trial)
+      })
       and match limit {
-        :knock => peak.verdict == :knock
-        :late_burn => peak.verdict == :late_burn
-        :pressure => peak.verdict == :pressure
-        :exhaust => peak.verdict == :exhaust
+        :knock => trial.verdict == :knock
+        :late_burn => trial.verdict == :late_burn
+        :pressure => trial.verdict == :pressure
+        :exhaust => trial.verdict == :exhaust
         :range => chosen == advance and setup.controller.is_at_end(advance)
         :torque_peak => chosen == advance and not setup.controller.is_at_end(advance)
       }

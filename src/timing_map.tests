@@ -59,6 +59,35 @@ test "each cell's best choice, its mark and what holds it are what the independe
   }
 }
 
+// Walks outward from the best choice, later side first, to the first angle that would be better.
+fn modeled_limit(trials: [Modeled]) -> Str {
+  best = trials.filter(trial => trial.verdict == "acceptable").max_by(trial => trial.torque_nm)
+    else return trials.max_by(trial => trial.torque_nm)?.verdict else panic("there is a trial")
+  at = trials.find(best) else panic("it's one of them")
+  for steps in 1..trials.size {
+    if trials.get(at - steps) is some(later) and later.torque_nm >= best.torque_nm {
+      if later.verdict != "too_early" { return later.verdict }
+    }
+
+    if trials.get(at + steps) is some(earlier) and earlier.torque_nm > best.torque_nm {
+      if earlier.verdict != "too_early" { return earlier.verdict }
+    }
+  }
+
+  if at == 0 or at == trials.size - 1 { "range" } else { "torque_peak" }
+}
+
+test "each cell's limit is what the independent model finds in its way" {
+  var setup = each(small_setup, boosted_setup, fragile_setup(), rough_setup(), gap_setup())
+  setup.controller.angle_step_deg = 3
+  setup.controller.min_advance_deg = -6
+  for cells in build(setup) {
+    for cell in cells {
+      expect cell.limit.name == modeled_limit(modeled_sweep(setup, cell.point))
+    }
+  }
+}
+
 test "an entry keeps the knock margin when a fine curve has a sharp rise" {
   var setup = Setup { ..wide_setup, speeds_rpm: [2000.0], loads_kpa: [130.0] }
   points = [0.0] + List.filled(40, 0.05) + List.filled(59, 0.85) + [1.0]
