@@ -19,7 +19,7 @@
 5. I give up no torque without a reason: a cell's best choice has the most torque of its acceptable
    angles, and smoothing delays it no more than it must. My asking for `--retard` is reason enough.
 6. Neighboring entries differ by no more than I allowed, or else I'm told.
-7. The reason given for a cell is the one that limited it. What its letter and `held_by` tell me is
+7. A cell's letter names what stops it from gaining torque. What its letter and `held_by` tell me is
    true, and `held_by` leaves nothing out.
 8. No entry gets clear of knock by firing earlier than a knocking candidate that has as much torque
    or more.
@@ -53,8 +53,7 @@
 - The unburned gas exchanges heat with the wall until some of the charge has burned, and not after.
   So extra zeros at the start of a measured curve act just like a longer delay.
 - Torques are compared unrounded.
-- If two angles have the same torque, the later spark is chosen. If they tie for the most torque, the
-  later one gives the limit, even if only the earlier one is acceptable.
+- If two angles have the same torque, the later spark is chosen.
 - Smoothing never picks an angle if a later acceptable one has at least as much torque.
 - A marked cell puts no limit on its neighbors, so the entries on its two sides may be far apart.
 - The limit given for a marked cell is whatever rules out its angle with the most torque.

@@ -21,7 +21,7 @@ Build it with `stet build -o tmp/sparkmap`. Then:
         130   2.25 K   8.25 S  14.25 S  20.25 S  26.25 S  32.25 S
 
     T  at the torque peak
-    K  the angle with the most torque breaks the knock margin
+    K  held by the knock margin
     R  at the end of the controller's range
     S  delayed by smoothing
 
@@ -33,6 +33,10 @@ gets the first that applies:
 - `exhaust`: its exhaust temperature is above your limit. The letter is `E`.
 - `too_early`: a later candidate with the verdict `knock`, `pressure` or `exhaust` has at least as
   much torque. So no spark is advanced past the torque peak to get away from those.
+
+`K`, `B`, `P` and `E` name what stops a cell from gaining torque: the verdict of the nearest candidate
+that would beat its best choice. Something else may stand right behind it. An angle that knocks can
+also break the pressure limit, so look at the cell's `sweep` before you pay for better fuel.
 
 **The controller's range must start later than the torque peak, with steps fine enough to find it,**
 or a spark far past the peak can pass. Only the controller's own angles are judged, for knock and for
@@ -78,8 +82,8 @@ Its table has marked and rough cells:
         200  none K  none K   none K  none K
 
     T     at the torque peak
-    K     the angle with the most torque breaks the knock margin
-    P     the angle with the most torque breaks the pressure limit
+    K     held by the knock margin
+    P     held by the pressure limit
     S     delayed by smoothing
     none  no angle is acceptable
     !     rough: too far ahead of a neighbor, but no later angle is acceptable
@@ -193,9 +197,11 @@ Smoothing, before any retard:
 What you're told about a cell:
 - Its letter is true, as is its `limit` in `--format cells`. It's `D` exactly when the retard has moved
   the entry. Otherwise it's `S` exactly when an acceptable angle has more torque than the entry.
-- Any other letter describes the candidate with the most torque, or the latest of them in a tie. `K`,
-  `B`, `P` and `E` give that candidate's verdict. `R` and `T` mean that it's the entry, at an end of the
-  range or inside it.
+- Otherwise, `K`, `B`, `P` and `E` give the verdict of the nearest candidate that beats the entry, by more
+  torque or by as much at a later angle. Those that are `too_early` are left out, and of two as near,
+  it's the later. In a marked cell, they give that of the candidate with the most torque, or the latest
+  of them in a tie.
+- `R` and `T` mean that no candidate beats the entry, which is at an end of the range or inside it.
 - `held_by` names exactly those of `knock`, `late_burn`, `pressure` and `exhaust` that a marked cell's
   candidates have, or those later than a rough cell's entry. It reads `range` exactly when there are no
   such candidates, and is empty for an `ok` cell.

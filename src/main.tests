@@ -24,7 +24,7 @@ test "a table with a marked cell is printed, with a warning" with scenarios {
         220  none K   6 K  15 S
 
     T     at the torque peak
-    K     the angle with the most torque breaks the knock margin
+    K     held by the knock margin
     S     delayed by smoothing
     none  no angle is acceptable
 
@@ -88,7 +88,7 @@ test "a burn that never finishes in time is marked, though it doesn't knock" wit
   with_setup(setup, () => {
     ran = run_command("build engine.json")
     expect ran.stdout.contains("30  none B\n")
-    expect ran.stdout.contains("\nB     the angle with the most torque is still burning")
+    expect ran.stdout.contains("\nB     held by a burn that ends too late\n")
     expect ran.exit_code == 1
     expect run_command("build engine.json --format cells").stdout.lines()[1..]
       == ["6000,30,marked,late_burn,,,,,,late_burn,,,,,,late_burn"]
@@ -300,8 +300,8 @@ test "smoothing stops short of the exhaust limit, and leaves the cell rough" wit
         200  none K  none K   none K  none K
 
     T     at the torque peak
-    K     the angle with the most torque breaks the knock margin
-    P     the angle with the most torque breaks the pressure limit
+    K     held by the knock margin
+    P     held by the pressure limit
     S     delayed by smoothing
     none  no angle is acceptable
     !     rough: too far ahead of a neighbor, but no later angle is acceptable
@@ -430,7 +430,7 @@ test "a cell that's too hot at its torque peak is marked, though an earlier spar
          40  33 T  none E
 
     T     at the torque peak
-    E     the angle with the most torque breaks the exhaust limit
+    E     held by the exhaust limit
     none  no angle is acceptable
 
     """
@@ -504,7 +504,7 @@ test "a retard of 0 changes nothing" with scenarios {
         130   2.25 K   8.25 S  14.25 S
 
     T  at the torque peak
-    K  the angle with the most torque breaks the knock margin
+    K  held by the knock margin
     S  delayed by smoothing
 
     """
@@ -556,7 +556,7 @@ test "a retard leaves a marked cell as it is" with scenarios {
         110  6.00 D   1.50 D
         260  none K  -6.00 D
 
-    K     the angle with the most torque breaks the knock margin
+    K     held by the knock margin
     D     delayed by --retard
     none  no angle is acceptable
 
@@ -579,7 +579,7 @@ test "a retard stops short of the exhaust limit, and an entry that can't move ke
         160  -4.5 K  !6.0 S  !16.5 S  22.5 D
         200  none K  none K   none K  none K
 
-    K     the angle with the most torque breaks the knock margin
+    K     held by the knock margin
     S     delayed by smoothing
     D     delayed by --retard
     none  no angle is acceptable

@@ -14,10 +14,10 @@ const mark = "none"
 // What limited a cell's final entry.
 table Reason  | letter: Str | meaning: Str {
   torque_peak | "T"         | "at the torque peak"
-  knock       | "K"         | "the angle with the most torque breaks the knock margin"
-  late_burn   | "B"         | "the angle with the most torque is still burning when the exhaust opens"
-  pressure    | "P"         | "the angle with the most torque breaks the pressure limit"
-  exhaust     | "E"         | "the angle with the most torque breaks the exhaust limit"
+  knock       | "K"         | "held by the knock margin"
+  late_burn   | "B"         | "held by a burn that ends too late"
+  pressure    | "P"         | "held by the pressure limit"
+  exhaust     | "E"         | "held by the exhaust limit"
   range       | "R"         | "at the end of the controller's range"
   smoothing   | "S"         | "delayed by smoothing"
   retard      | "D"         | "delayed by --retard"

@@ -1,5 +1,5 @@
 // Tries every candidate spark at one speed and load, and ranks the results.
-import ./controller { Advance }
+import ./controller { Advance, Degrees }
 import ./cycle { Outcome }
 import ./engine { Engine }
 import ./quantities { OperatingPoint }
@@ -180,32 +180,75 @@ pub spec fn is_too_early_with_cause(trials: [Trial]) -> Bool {
   }
 }
 
-// What limits the best choice is whatever stands in the way of the trial with the most torque.
-pub fn limit(trials: [Trial]) -> Limit {
-  require not trials.is_empty()
-  proved require is_too_early_with_cause(trials)
-  claim any at, peak in trials {
-    is_peak(trials, at) and match result {
-      :knock => peak.verdict == :knock
-      :late_burn => peak.verdict == :late_burn
-      :pressure => peak.verdict == :pressure
-      :exhaust => peak.verdict == :exhaust
-      :range => peak.is_acceptable() and (at == 0 or at == trials.size - 1)
-      :torque_peak => peak.is_acceptable() and 0 < at < trials.size - 1
+// The trial would be chosen over the best choice, if its verdict allowed. One that's too early has
+// no fault of its own to name.
+pub fn Trial.is_rival_of(self, best: Trial) -> Bool {
+  is_tied = @torque_nm() == best.torque_nm()
+  @verdict != :too_early
+    and (@torque_nm() > best.torque_nm() or (is_tied and @advance < best.advance))
+}
+
+fn Trial.distance_to(self, other: Trial) -> Degrees { (@advance - other.advance).abs() }
+
+// The trial at this position is the best choice's nearest rival, or the later of two that are as
+// near. If there's no rival, or no choice, it's the peak.
+pub spec fn sets_limit(trials: [Trial], best: Trial?, at: Int) -> Bool {
+  chosen = best else return is_peak(trials, at)
+  if not any trial in trials { trial.is_rival_of(chosen) } { return is_peak(trials, at) }
+  trials[at].is_rival_of(chosen) and every other, trial in trials {
+    if trial.is_rival_of(chosen) {
+      (trials[at].distance_to(chosen), at) <= (trial.distance_to(chosen), other)
     }
   }
+}
+
+fn find_limiting(trials: [Trial], best: Trial?) -> Size {
+  require not trials.is_empty()
+  claim result < trials.size and sets_limit(trials, best, result)
 
   peak = trials.find_max_by(trial => trial.torque_nm()) else panic("there is a trial")
+  chosen = best else return peak
+  rivals = List.filled_by(trials.size, at => at).filter(at => trials[at].is_rival_of(chosen))
+  rivals.min_by(at => trials[at].distance_to(chosen)) else peak
+}
 
-  // A later spark would have had as much torque, so the panic below is never reached.
-  prove trials[peak].verdict != :too_early
-  match trials[peak].verdict {
+// The trial at this position is what the limit says it is.
+pub spec fn stands_for(trials: [Trial], at: Int, limit: Limit) -> Bool {
+  match limit {
+    :knock => trials[at].verdict == :knock
+    :late_burn => trials[at].verdict == :late_burn
+    :pressure => trials[at].verdict == :pressure
+    :exhaust => trials[at].verdict == :exhaust
+    :range => trials[at].is_acceptable() and (at == 0 or at == trials.size - 1)
+    :torque_peak => trials[at].is_acceptable() and 0 < at < trials.size - 1
+  }
+}
+
+pub spec fn is_limit_of(trials: [Trial], best: Trial?, limit: Limit) -> Bool {
+  opaque
+  any at in 0..trials.size {
+    sets_limit(trials, best, at) and stands_for(trials, at, limit)
+  }
+}
+
+// What stops the best choice from gaining torque. If there's no choice, it's what rules out the
+// trial with the most.
+pub fn limit(trials: [Trial], best: Trial?) -> Limit {
+  require not trials.is_empty()
+  proved require is_too_early_with_cause(trials)
+  claim is_limit_of(trials, best, result)
+
+  at = find_limiting(trials, best)
+
+  // A later spark would have had as much torque as the peak, so the panic below is never reached.
+  prove trials[at].verdict != :too_early
+  match trials[at].verdict {
     :knock => :knock
     :late_burn => :late_burn
     :pressure => :pressure
     :exhaust => :exhaust
-    :acceptable => if 0 < peak < trials.size - 1 { :torque_peak } else { :range }
-    :too_early => panic("the peak is never too early")
+    :acceptable => if 0 < at < trials.size - 1 { :torque_peak } else { :range }
+    :too_early => panic("neither a rival nor the peak is too early")
   }
 }
 

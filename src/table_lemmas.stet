@@ -49,6 +49,65 @@ proof fn smoothed_is_offered(
   }
 }
 
+// It's one of the acceptable trials, and none of them is its rival. With no such trial, it's none.
+spec fn is_best_of(trials: [Trial], best: Trial?) -> Bool {
+  (if best is some(chosen) {
+    chosen.is_acceptable() and any trial in trials { identical(trial, chosen) }
+  })
+    and every trial in trials {
+      if trial.is_acceptable() { best is some(chosen) and not trial.is_rival_of(chosen) }
+    }
+}
+
+proof fn peak_is_true(setup: Setup, point: OperatingPoint, trials: [Trial], at: Int) {
+  require sweep.is_in_order(trials) and is_whole_sweep(setup, point, trials)
+  require 0 <= at < trials.size and sweep.is_peak(trials, at)
+  claim sweep.run_trial(setup.engine, point, trials[at].advance) returns alone
+    and is_peak(setup, point, alone)
+
+  prove is_peak(setup, point, trials[at])
+}
+
+proof fn rival_is_true(setup: Setup, point: OperatingPoint, trials: [Trial], best: Trial, at: Int) {
+  require sweep.is_in_order(trials) and is_whole_sweep(setup, point, trials)
+  require any trial in trials { identical(trial, best) }
+  require 0 <= at < trials.size and trials[at].is_rival_of(best)
+  require sweep.sets_limit(trials, best, at)
+  claim is_nearest_rival(setup, point, best.advance, trials[at].advance)
+
+  prove every trial in trials {
+    trial.is_rival_of(best) == is_rival(setup, point, best.advance, trial.advance)
+  }
+}
+
+proof fn limit_is_true(
+  setup: Setup,
+  point: OperatingPoint,
+  trials: [Trial],
+  best: Trial?,
+  limit: Limit,
+) {
+  require sweep.is_in_order(trials) and sweep.is_too_early_with_cause(trials)
+  require is_whole_sweep(setup, point, trials) and is_best_of(trials, best)
+  require sweep.is_limit_of(trials, best, limit)
+  claim is_limited_by(setup, point, best?.advance, limit)
+
+  prove every at in 0..trials.size {
+    if sweep.sets_limit(trials, best, at) and sweep.stands_for(trials, at, limit) {
+      is_limited_by(setup, point, best?.advance, limit)
+    }
+  } by {
+    prove trials[at].verdict != :too_early
+    if best is some(chosen) and trials[at].is_rival_of(chosen) {
+      rival_is_true(setup, point, trials, chosen, at)
+      prove chosen.advance != trials[at].advance and not trials[at].is_acceptable()
+    } else {
+      peak_is_true(setup, point, trials, at)
+      prove if best is some(chosen) { chosen.advance == trials[at].advance }
+    }
+  }
+}
+
 proof fn faults_are_complete(
   setup: Setup,
   point: OperatingPoint,
@@ -57,7 +116,7 @@ proof fn faults_are_complete(
   faults: [Verdict],
 ) {
   require not trials.is_empty() and sweep.is_in_order(trials)
-  require sweep.is_too_early_with_cause(trials) and has_every_verdict(setup, point, trials)
+  require sweep.is_too_early_with_cause(trials) and is_whole_sweep(setup, point, trials)
   require sweep.are_later_faults(trials, faults)
   require if latest is some(chosen) {
     any trial in trials { trial.is_acceptable() and trial.advance == chosen }

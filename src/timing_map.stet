@@ -282,18 +282,8 @@ fn survey(setup: Setup, point: OperatingPoint) -> Survey {
   }
 
   prove if choices.last() is some(best) { has_most_torque(setup, point, best) }
-  limit = sweep.limit(trials)
-  prove every at, trial in trials {
-    if sweep.is_peak(trials, at) { is_peak(setup, point, trial) }
-  }
-
-  prove every at, trial in trials {
-    if sweep.is_peak(trials, at) and trial.is_acceptable() {
-      choices.last()?.advance == trial.advance
-    }
-  }
-
-  prove is_limited_by(setup, point, choices.last()?.advance, limit)
+  limit = sweep.limit(trials, choices.last())
+  proof limit_is_true(setup, point, trials, choices.last(), limit)
   later_faults = sweep.later_faults(trials)
   proof faults_are_complete(setup, point, trials, choices.first()?.advance, later_faults)
   acceptable = sweep.acceptable_angles(trials)
@@ -303,13 +293,17 @@ fn survey(setup: Setup, point: OperatingPoint) -> Survey {
   found
 }
 
-// The trials are the controller's candidates, and each that's at fault by itself has that verdict.
-spec fn has_every_verdict(setup: Setup, point: OperatingPoint, trials: [Trial]) -> Bool {
+// The trials are the controller's candidates, each with its own outcome and a true verdict.
+spec fn is_whole_sweep(setup: Setup, point: OperatingPoint, trials: [Trial]) -> Bool {
   opaque
-  (every trial in trials {
+  (every at, trial in trials {
     setup.controller.can_use(trial.advance)
+      and setup.controller.is_at_end(trial.advance) == (at == 0 or at == trials.size - 1)
       and sweep.run_trial(setup.engine, point, trial.advance) returns alone
-      and alone.verdict == if trial.verdict == :too_early { :acceptable } else { trial.verdict }
+      and alone.advance == trial.advance
+      and identical(alone.outcome, trial.outcome)
+      and alone.verdict == (if trial.verdict == :too_early { :acceptable } else { trial.verdict })
+      and trial.is_acceptable() == is_acceptable(setup, point, trial.advance)
   })
     and every advance: Advance {
       if setup.controller.can_use(advance) {
@@ -323,7 +317,7 @@ fn run_sweep(setup: Setup, point: OperatingPoint) -> List<Trial> {
   claim succeeds == can_simulate(setup, point)
   claim if succeeds { not result.is_empty() and sweep.is_in_order(result) }
   claim if succeeds { sweep.is_too_early_with_cause(result) }
-  claim if succeeds { has_every_verdict(setup, point, result) }
+  claim if succeeds { is_whole_sweep(setup, point, result) }
   claim if succeeds {
     every trial in result {
       if trial.is_acceptable() { is_sound(setup, point, trial) }

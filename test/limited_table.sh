@@ -27,9 +27,15 @@ tail -n +2 cells.csv | while IFS=, read -r rpm kpa rest; do
     status != "marked" && $1 < entry && $6 != "late_burn" {
       check($2 <= cell[6], "no later spark has more torque")
     }
+    # Torques that print alike may differ, so ties are left to the tests in src/sweep.tests.
+    status != "marked" && $6 != "too_early" && $2 > cell[12] {
+      distance = ($1 - cell[11]) ^ 2
+      if (!rival || distance < nearest) { rival = $6; nearest = distance }
+    }
     END {
       if (status != "marked") {
         check(verdict == "acceptable" && cell[8] <= 7500 && cell[9] <= 1580, "it keeps the limits")
+        check(rival ? cell[10] == rival : cell[10] ~ /^(torque_peak|range)$/, "best_limit is true")
       }
 
       split("knock,late_burn,pressure,exhaust", faults)
