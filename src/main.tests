@@ -587,6 +587,10 @@ test "a retard stops short of the exhaust limit, and an entry that can't move ke
 
     """
   stderr = "sparkmap: entries that can't be delayed as far as --retard asks: 4\n"
+    + "sparkmap: 1000 rpm, 160 kPa: delayed by 0.0, not 3.0\n"
+    + "sparkmap: 2000 rpm, 160 kPa: delayed by 0.0, not 3.0\n"
+    + "sparkmap: 4000 rpm, 160 kPa: delayed by 0.0, not 3.0\n"
+    + "sparkmap: 6000 rpm, 160 kPa: delayed by 1.5, not 3.0\n"
     + "sparkmap: cells with no acceptable angle: 4; cells left rough: 2\n"
   with_setup(boosted_setup, () => {
     expect run_command("build engine.json --retard 3")
@@ -604,7 +608,20 @@ test "a retard that's cut short by the range is reported, though the table is re
     expect run_command("build engine.json --retard 8.26 --format csv") == CommandResult {
       exit_code: 0,
       stdout: "kPa/rpm,1000,2000\n130,-6.00,-0.75\n",
-      stderr: one_short,
+      stderr: one_short + "sparkmap: 1000 rpm, 130 kPa: delayed by 8.25, not 9.00\n",
+    }
+  })
+}
+
+test "an entry that a retard leaves short is named, in every format" with scenarios {
+  stderr = one_short + "sparkmap: 1000 rpm, 130 kPa: delayed by 8.25, not 12.00\n"
+  stdout = "kPa/rpm,1000,2000\n110,-5.25,0.75\n130,-6.00,-3.75\n"
+  with_setup(bench_setup([1000.0, 2000.0], [110.0, 130.0]), () => {
+    expect run_command("build engine.json --retard 12 --format csv")
+      == CommandResult { exit_code: 0, stdout, stderr }
+    for format in ["text", "cells"] {
+      ran = run_command("build engine.json --retard 12 --format {format}")
+      expect ran.exit_code == 0 and ran.stderr == stderr
     }
   })
 }
@@ -617,7 +634,8 @@ test "a cell that a retard leaves rough says what holds it" with scenarios {
     ran = run_command("build engine.json --retard 12 --format cells")
     expect ran.stdout.lines()[1]
       == "1000,100,rough,retard,21,38.966,0.8887,3239,1553.9,torque_peak,30,40.106,0.8432,4235,1431.4,knock"
-    expect ran.exit_code == 1 and ran.stderr == one_short + rough_warning
+    named = "sparkmap: 1000 rpm, 100 kPa: delayed by 9, not 12\n"
+    expect ran.exit_code == 1 and ran.stderr == one_short + named + rough_warning
   })
 }
 
