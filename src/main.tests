@@ -626,6 +626,26 @@ test "an entry that a retard leaves short is named, in every format" with scenar
   })
 }
 
+// The boosted example, where a very late spark is cool enough because its fuel is left unburned.
+fn unburned_setup(
+  take speeds_rpm: setup.Axis<Positive>,
+  take loads_kpa: setup.Axis<Load>,
+) -> Setup {
+  var setup = Setup { ..boosted_setup, speeds_rpm, loads_kpa }
+  setup.engine.knock.watch_until_burned = 0.5
+  setup.controller.min_advance_deg = -110
+  setup
+}
+
+test "an entry that's delayed by more than the retard is named, and isn't counted as short"
+    with scenarios {
+  stderr = "sparkmap: 6000 rpm, 160 kPa: delayed by 117.0, not 3.0\n"
+  with_setup(unburned_setup([6000.0], [160.0]), () => {
+    expect run_command("build engine.json --retard 2 --format csv")
+      == CommandResult { exit_code: 0, stdout: "kPa/rpm,6000\n160,-93.0\n", stderr }
+  })
+}
+
 test "a cell that a retard leaves rough says what holds it" with scenarios {
   var setup = rough_setup()
   setup.smoothing.max_speed_jump_deg = 15
