@@ -63,7 +63,8 @@ fn build(setup: Setup, options: BuildOptions) -> Output {
     :cells => report.cells_csv(setup, cells)
   }
 
-  Output { text, note: report.shortfall(cells, options.retard), warning: report.warning(cells) }
+  shift = setup.controller.round_up(options.retard)
+  Output { text, note: report.shortfall(cells, shift), warning: report.warning(cells) }
 }
 
 fn sweep_cell(setup: Setup, options: SweepOptions) -> Output {

@@ -1,7 +1,7 @@
 // These tests run the real main on a simulated machine.
 import json
 import server/scenarios { CommandResult, run_command, start_command }
-import ./controller { Controller }
+import ./controller { Controller, Degrees }
 import ./limits { Limits }
 import ./samples {
   boosted_file, boosted_setup, constant_delay, rough_setup, sample_file, small_setup, wide_setup,
@@ -656,6 +656,54 @@ test "a cell that a retard leaves rough says what holds it" with scenarios {
       == "1000,100,rough,retard,21,38.966,0.8887,3239,1553.9,torque_peak,30,40.106,0.8432,4235,1431.4,knock"
     named = "sparkmap: 1000 rpm, 100 kPa: delayed by 9, not 12\n"
     expect ran.exit_code == 1 and ran.stderr == one_short + named + rough_warning
+  })
+}
+
+type Pick = Int where 0 <= it <= 2
+
+// Across these, a retard is met exactly, stops short and passes over angles, often in one table.
+fn drawn_setup(picks: [Pick; 5]) -> Setup {
+  var setup = unburned_setup([[1000.0, 2500.5, 4000.0][picks[0]], 6000.0], [90.0, 160.0])
+  setup.loads_kpa = [[20.25, 90.0, 140.0][picks[1]], 160.0]
+  setup.controller.angle_step_deg = [Degrees(4.5), 5.25, 6][picks[2]]
+  setup.controller.min_advance_deg = [Degrees(-6), -95, -110][picks[3]]
+  setup.smoothing.max_speed_jump_deg = [Degrees(0), 12, 360][picks[4]]
+  setup
+}
+
+// The fields of each line of CSV that a command prints, below the heading.
+fn printed_rows(command: Str) -> List<List<Text>> {
+  run_command(command).stdout.lines()[1..].map(line => line.split(',').map(field => Text(field)))
+}
+
+fn degrees_of(field: Str) -> Degrees { Degrees.read(field) else panic("it's an angle") }
+
+test "standard error names exactly the entries that didn't move by the rounded retard" (
+  picks: [Pick; 5],
+  retard: Retard,
+) with scenarios {
+  setup = drawn_setup(picks)
+  step = setup.controller.angle_step_deg
+  var asked = Degrees(0)
+  while asked < retard { asked += step }
+  places = [1, 2, 0][picks[2]]
+
+  with_setup(setup, () => {
+    plain = printed_rows("build engine.json --format cells")
+    var expected = List<Text>(), short = 0
+    for at, cell in printed_rows("build engine.json --format cells --retard {retard}") {
+      if cell[2] == "marked" { continue }
+      moved = degrees_of(plain[at][4]) - degrees_of(cell[4])
+      if moved < asked { short += 1 }
+      if moved == asked { continue }
+      amounts = "{F64(moved).to_fixed(places)}, not {F64(asked).to_fixed(places)}"
+      expected.push("sparkmap: {cell[0]} rpm, {cell[1]} kPa: delayed by {amounts}")
+    }
+
+    if short > 0 { expected.insert(0, one_short.replace("1\n", "{short}")) }
+    stderr = run_command("build engine.json --format csv --retard {retard}").stderr
+    expect stderr.lines().filter(line => line.contains("delayed")).map(line => Text(line))
+      == expected
   })
 }
 

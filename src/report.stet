@@ -1,7 +1,7 @@
 // Lays out the results, for a person to read, or as CSV.
 import csv
 import unicode
-import ./controller { Advance, AngleStep, Retard }
+import ./controller { Advance, AngleStep, Shift }
 import ./cycle { State }
 import ./setup { Setup }
 import ./smoothing { Grid }
@@ -242,14 +242,14 @@ pub fn warning(cells: Grid<Cell>) -> LogLine? {
 
 // Someone who counts on the retard for safety has to hear where it fell short, which neither a
 // letter nor the bare table shows.
-pub fn shortfall(cells: Grid<Cell>, retard: Retard) -> LogLine? {
+pub fn shortfall(cells: Grid<Cell>, shift: Shift) -> LogLine? {
   claim (result is none) == every row in cells {
     every cell in row {
-      if cell.entry is some(entry) { entry.final.advance <= entry.smoothed - retard }
+      if cell.entry is some(entry) { entry.final.advance == entry.smoothed - shift }
     }
   }
 
-  short = count(cells, cell => cell.entry is some(entry) and entry.retarded_by() < retard)
+  short = count(cells, cell => cell.entry is some(entry) and entry.retarded_by() < shift)
   if short == 0 { return none }
   "entries that can't be delayed as far as --retard asks: {short}"
 }
