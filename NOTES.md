@@ -1,13 +1,7 @@
 # Notes
 
 ## Open questions about the spec
-- **What should `--retard` do where the angle that it asks for isn't acceptable?** That angle may be
-  outside the controller's range, too hot, still burning or knocking. Rules 1, 2 and 8 to 11 outrank
-  the option, and rule 4 forbids marking the cell, so it does what smoothing does: the entry goes
-  further, to an acceptable angle, or else stops at its latest acceptable one. So **some entries can
-  be delayed by less than you asked, or not at all.** With examples/boosted.json and `--retard 3`,
-  none of the entries at 160 kPa gets the whole delay. A line on standard error counts such entries,
-  and the exit code stays as it was. The alternatives are to exit with 1, or to refuse the table.
+None.
 
 ## Rules that must always hold
 1. No entry in my table is predicted to knock: each is simulated again at its final angle, and keeps
@@ -30,6 +24,7 @@
     `exhaust` and as much torque or more.
 12. `--retard` never makes a spark earlier, and never changes a cell's best choice.
 13. `--retard 0` gives the same answers as leaving the option out.
+14. Standard error names exactly the entries that didn't get my retard.
 
 ## Other rules
 - Only the controller's own angles are judged, for knock and for the limits alike. No angle outside

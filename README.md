@@ -119,7 +119,7 @@ decimal places, and is rounded up to a whole number of the controller's steps.
 An entry that has moved gets the letter `D`. In `--format cells` its `limit` is `retard`, and its
 numbers are those at its new angle. Marked cells and the `best_` columns don't change.
 
-**An entry is only delayed to an acceptable angle, so some may get less than you asked for.** A later
+**An entry is only delayed to an acceptable angle, so some may not get what you asked for.** A later
 spark has a hotter exhaust, and can burn late, knock or leave the controller's range. If the angle
 that you asked for isn't acceptable:
 - The entry goes further if a later angle is acceptable, and its neighbors follow as far as the jumps
@@ -127,10 +127,15 @@ that you asked for isn't acceptable:
 - Otherwise it stops at its latest acceptable angle, and keeps its letter if it was there already. If
   that leaves it too far ahead of a neighbor, it's rough.
 
-A line on standard error counts the entries that fell short. It doesn't change the exit code. With
-examples/boosted.json and `--retard 3`, the exhaust limit stops all four at 160 kPa:
+Standard error counts the entries that fell short. It then names each entry that was delayed by less
+than the rounded retard, or by more, in the order of `--format cells`. That alone doesn't change the
+exit code. With examples/boosted.json and `--retard 3`, the exhaust limit stops all four at 160 kPa:
 
     sparkmap: entries that can't be delayed as far as --retard asks: 4
+    sparkmap: 1000 rpm, 160 kPa: delayed by 0.0, not 3.0
+    sparkmap: 2000 rpm, 160 kPa: delayed by 0.0, not 3.0
+    sparkmap: 4000 rpm, 160 kPa: delayed by 0.0, not 3.0
+    sparkmap: 6000 rpm, 160 kPa: delayed by 1.5, not 3.0
 
 ## The setup file
 Start from [examples/engine.json](examples/engine.json). Every field is required, except the limits.
@@ -192,7 +197,9 @@ Smoothing, before any retard:
   acceptable angle.
 - An entry is delayed by more only if the angle asked for isn't acceptable, or would be too far ahead
   of a neighbor. That never happens unless some cell has to skip the angle asked for to reach an
-  acceptable one. The extra delay can be large, and there's no warning of it.
+  acceptable one. The extra delay can be large.
+- A line is made for each entry that isn't delayed by exactly the rounded retard, and for no other
+  entry. What the lines say, their order and the count above them are only tested.
 
 What you're told about a cell:
 - Its letter is true, as is its `limit` in `--format cells`. It's `D` exactly when the retard has moved

@@ -1,6 +1,7 @@
 // The command line. This is the only module that reads or prints.
 import cli
 import io
+import system
 import ./controller { Retard }
 import ./cycle { State }
 import ./quantities { Finite, Load, OperatingPoint, Positive }
@@ -41,7 +42,7 @@ Command is cli.Cli
 BuildOptions is cli.Cli { format as "--format", retard as "--retard DEG" }
 
 // A warning changes the exit code, and a note doesn't.
-type Output { text: Text, note: LogLine? = none, warning: LogLine? = none }
+type Output { text: Text, notes: List<Text> = [], warning: LogLine? = none }
 
 type ValveIsOpen {}
 
@@ -63,8 +64,8 @@ fn build(setup: Setup, options: BuildOptions) -> Output {
     :cells => report.cells_csv(setup, cells)
   }
 
-  shift = setup.controller.round_up(options.retard)
-  Output { text, note: report.shortfall(cells, shift), warning: report.warning(cells) }
+  notes = report.retard_notes(setup, cells, options.retard)
+  Output { text, notes, warning: report.warning(cells) }
 }
 
 fn sweep_cell(setup: Setup, options: SweepOptions) -> Output {
@@ -108,7 +109,7 @@ fn main() -> u8 {
     return io.report(output_lost, "sparkmap: the output is incomplete: {e}")
   }
 
-  if output.note is some(note) { Log.line("sparkmap: {note}") }
+  for note in output.notes { Log.line("sparkmap: {system.unquoted_line(note)}") }
   warning = output.warning else return 0
   io.report(needs_attention, "sparkmap: {warning}")
 }

@@ -1,7 +1,7 @@
 // Lays out the results, for a person to read, or as CSV.
 import csv
 import unicode
-import ./controller { Advance, AngleStep, Shift }
+import ./controller { AngleStep, Degrees, Retard, Shift }
 import ./cycle { State }
 import ./setup { Setup }
 import ./smoothing { Grid }
@@ -52,11 +52,11 @@ fn reason_for(cell: Cell) -> Reason {
 }
 
 // Prints as many places as the step has, which is exact for any multiple of it.
-fn angle_text(advance: Advance, step: AngleStep) -> Text {
-  require advance.units % step.units == 0
+fn angle_text(angle: Degrees, step: AngleStep) -> Text {
+  require angle.units % step.units == 0
 
   unused = step.text().size - step.text().without_trailing_zeros().size
-  text = advance.text()
+  text = angle.text()
   text[..text.size - unused]
 }
 
@@ -240,18 +240,60 @@ pub fn warning(cells: Grid<Cell>) -> LogLine? {
   "cells with no acceptable angle: {marked}; cells left rough: {rough}"
 }
 
-// Someone who counts on the retard for safety has to hear where it fell short, which neither a
+// Someone who counts on the retard has to hear where it fell short or went further, which neither a
 // letter nor the bare table shows.
-pub fn shortfall(cells: Grid<Cell>, shift: Shift) -> LogLine? {
-  claim (result is none) == every row in cells {
+pub fn retard_notes(setup: Setup, cells: Grid<Cell>, retard: Retard) -> List<Text> {
+  spec asked = setup.controller.round_up(retard)
+  claim result.is_empty() == every row in cells {
+    every cell in row { cell.is_delayed_by(asked) }
+  }
+
+  claim every row in cells {
     every cell in row {
-      if cell.entry is some(entry) { entry.final.advance == entry.smoothed - shift }
+      if missed_retard(setup, cell, asked) is some(line) { result.has(line) }
     }
   }
 
+  // The first line may be the count.
+  claim every at, line in result {
+    at == 0 or any row in cells {
+      any cell in row { missed_retard(setup, cell, asked) == line }
+    }
+  }
+
+  shift = setup.controller.round_up(retard)
+  lines = cell_lines(cells, cell => missed_retard(setup, cell, shift))
   short = count(cells, cell => cell.entry is some(entry) and entry.retarded_by() < shift)
-  if short == 0 { return none }
-  "entries that can't be delayed as far as --retard asks: {short}"
+  if short == 0 { return lines }
+  ["entries that can't be delayed as far as --retard asks: {short}"] + lines
+}
+
+fn missed_retard(setup: Setup, cell: Cell, shift: Shift) -> Text? {
+  claim (result is none) == cell.is_delayed_by(shift)
+
+  moved = try cell.entry?.retarded_by()
+  if moved == shift { return none }
+  step = setup.controller.angle_step_deg
+  "{place_text(cell)}: delayed by {angle_text(moved, step)}, not {angle_text(shift, step)}"
+}
+
+fn place_text(cell: Cell) -> Text { "{cell.point.speed_rpm} rpm, {cell.point.load_kpa} kPa" }
+
+// What there is to say of each cell, in the order of `cells_csv`.
+fn cell_lines(cells: Grid<Cell>, say: fn(Cell) -> Text?) -> List<Text> {
+  claim every row in cells {
+    every cell in row {
+      if say(cell) is some(line) { result.has(line) }
+    }
+  }
+
+  claim every line in result {
+    any row in cells {
+      any cell in row { say(cell) == line }
+    }
+  }
+
+  cells.flat_map(row => row.filter_map(say))
 }
 
 fn count(cells: Grid<Cell>, matches: fn(Cell) -> Bool) -> Int {

@@ -1,5 +1,5 @@
-import ./controller { Degrees }
-import ./samples { full_load, sample_engine }
+import ./controller { Advance }
+import ./samples { full_load, sample_engine, small_setup }
 
 expect angle_text(30, 10) == "30"
 expect angle_text(0, 1) == "0"
@@ -41,6 +41,14 @@ test "the retard's line in the legend comes after smoothing's" {
   })
 
   expect legend([cells]) == "S  delayed by smoothing\nD  delayed by --retard\n"
+}
+
+test "a delay is written in full, though it's longer than any advance" {
+  best = sweep.run_trial(sample_engine, full_load, 120)
+  final = sweep.run_trial(sample_engine, full_load, -120)
+  entry = timing_map.Entry { final, best, smoothed: 120, is_rough: false }
+  cell = Cell { point: full_load, limit: :range, entry, later_faults: [] }
+  expect retard_notes(small_setup, [[cell]], 1) == ["2000 rpm, 100 kPa: delayed by 240, not 3"]
 }
 
 // No built table has such a cell, since the latest angle of all is never ahead of a neighbor's.

@@ -11,6 +11,11 @@ pub spec fn is_ready(cells: Grid<Cell>) -> Bool {
   }
 }
 
+// The retard moved the entry by just this much, or else there's no entry to move.
+pub spec fn Cell.is_delayed_by(self, shift: Shift) -> Bool {
+  if @entry is some(entry) { entry.final.advance == entry.smoothed - shift }
+}
+
 spec fn is_acceptable(setup: Setup, point: OperatingPoint, advance: Advance) -> Bool {
   setup.controller.can_use(advance)
     and sweep.run_trial(setup.engine, point, advance) returns trial

@@ -35,6 +35,7 @@ paste -d, held.csv plain.csv | awk -F, '
     check(0 <= moved && moved <= 7.5, "it is no earlier, and no later than was asked")
     check($4 == (moved > 0 ? "retard" : $20), "the retard is named when it delays")
     check($5 >= -15 && $7 <= 0.9 && $8 <= 7500 && $9 <= 1650, "it keeps every limit")
+    if (moved != 7.5) printf "sparkmap: %s rpm, %s kPa: delayed by %.1f, not 7.5\n", $1, $2, moved > "named"
     if (moved < 7.5) { short++; check($5 == -15 || $9 > 1620, "only the range or heat stops it") }
     check_jump(($1 - 500) "," $2, 9)
     check_jump($1 "," ($2 - 15), 12)
@@ -45,3 +46,4 @@ paste -d, held.csv plain.csv | awk -F, '
 '
 
 grep -q "as far as --retard asks: $(cat short)$" messages
+grep "delayed by" messages | cmp - named
