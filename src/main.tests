@@ -640,9 +640,10 @@ fn unburned_setup(
 test "an entry that's delayed by more than the retard is named, and isn't counted as short"
     with scenarios {
   stderr = "sparkmap: 6000 rpm, 160 kPa: delayed by 117.0, not 3.0\n"
+    + "sparkmap: 6000 rpm, 160 kPa: too little torque\n"
   with_setup(unburned_setup([6000.0], [160.0]), () => {
     expect run_command("build engine.json --retard 2 --format csv")
-      == CommandResult { exit_code: 0, stdout: "kPa/rpm,6000\n160,-93.0\n", stderr }
+      == CommandResult { exit_code: 1, stdout: "kPa/rpm,6000\n160,-93.0\n", stderr }
   })
 }
 
@@ -819,5 +820,38 @@ test "the list of cells names the limit that holds a best choice, even once it's
       "4000,160,ok,smoothing,18.0,71.463,0.6362,6968,1620.4,pressure,19.5,72.033,0.7035,7292,1605.3,",
     ]
     expect ran.exit_code == 0 and ran.stderr == ""
+  })
+}
+
+test "an entry with negative torque is warned of, and keeps its angle and status" with scenarios {
+  controller = Controller { angle_step_deg: 0.75, min_advance_deg: 62, max_advance_deg: 75 }
+  stdout = """
+    Spark advance, in degrees before top dead center
+
+    kPa/rpm      500
+        130  62.25 R
+
+    R  at the end of the controller's range
+
+    """
+  stderr = "sparkmap: 500 rpm, 130 kPa: too little torque\n"
+  with_setup(Setup { ..bench_setup([500.0], [130.0]), controller }, () => {
+    expect run_command("build engine.json") == CommandResult { exit_code: 1, stdout, stderr }
+    expect run_command("build engine.json --format csv")
+      == CommandResult { exit_code: 1, stdout: "kPa/rpm,500\n130,62.25\n", stderr }
+
+    ran = run_command("build engine.json --format cells")
+    expect ran.stdout.lines()[1].starts_with("500,130,ok,range,62.25,-4.")
+    expect ran.exit_code == 1 and ran.stderr == stderr
+  })
+}
+
+test "torque is compared with the most of any candidate, even one that knocks" with scenarios {
+  with_setup(unburned_setup([4000.0], [200.0]), () => {
+    expect run_command("build engine.json --format csv") == CommandResult {
+      exit_code: 1,
+      stdout: "kPa/rpm,4000\n200,-97.5\n",
+      stderr: "sparkmap: 4000 rpm, 200 kPa: too little torque\n",
+    }
   })
 }
