@@ -54,7 +54,16 @@ fn read_setup(file: cli.File) -> Setup { setup.parse(io.reader(file.path()).read
 
 fn build(setup: Setup, options: BuildOptions) -> Output {
   claim if succeeds {
-    (result.warning is none) == timing_map.is_ready(timing_map.build(setup, options.retard))
+    built = timing_map.build(setup, options.retard)
+    (result.warning is none)
+      == (timing_map.is_ready(built) and timing_map.has_no_weak_entry(setup, built))
+  }
+
+  // No table passes in silence with an entry that doesn't drive the engine.
+  claim if succeeds and result.warning is none {
+    every row in timing_map.build(setup, options.retard) {
+      every cell in row { cell.entry is some(entry) and entry.final.torque_nm() > 0.0 }
+    }
   }
 
   cells = timing_map.build(setup, options.retard)

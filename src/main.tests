@@ -855,3 +855,28 @@ test "torque is compared with the most of any candidate, even one that knocks" w
     }
   })
 }
+
+test "standard error names exactly the entries with at most a quarter of their cell's most torque" (
+  picks: [Pick; 5],
+  retard: Retard,
+) with scenarios {
+  setup = drawn_setup(picks)
+  cells = timing_map.build(setup, retard).flat_map(row => row)
+  var expected = List<Text>()
+  for cell in cells {
+    entry = cell.entry else continue
+    trials = sweep.run(setup.engine, cell.point, setup.controller.candidates())
+    if trials.any(trial => entry.final.torque_nm() <= trial.torque_nm() / 4.0) {
+      place = "{cell.point.speed_rpm} rpm, {cell.point.load_kpa} kPa"
+      expected.push("sparkmap: {place}: too little torque")
+    }
+  }
+
+  is_ready = expected.is_empty() and cells.all(cell => cell.entry?.is_rough == false)
+  with_setup(setup, () => {
+    ran = run_command("build engine.json --retard {retard}")
+    warned = ran.stderr.lines().filter(line => line.contains("torque"))
+    expect warned.map(line => Text(line)) == expected
+    expect ran.exit_code == if is_ready { 0 } else { 1 }
+  })
+}

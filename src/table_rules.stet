@@ -11,6 +11,24 @@ pub spec fn is_ready(cells: Grid<Cell>) -> Bool {
   }
 }
 
+// The trial has more than a quarter of the torque of each of its cell's candidates.
+spec fn has_useful_torque(setup: Setup, point: OperatingPoint, trial: Trial) -> Bool {
+  every advance: Advance {
+    if setup.controller.can_use(advance)
+        and sweep.run_trial(setup.engine, point, advance) returns other {
+      4.0 * trial.torque_nm() > other.torque_nm()
+    }
+  }
+}
+
+pub spec fn has_no_weak_entry(setup: Setup, cells: Grid<Cell>) -> Bool {
+  every row in cells {
+    every cell in row {
+      if cell.entry is some(entry) { has_useful_torque(setup, cell.point, entry.final) }
+    }
+  }
+}
+
 // The retard moved the entry by just this much, or else there's no entry to move.
 pub spec fn Cell.is_delayed_by(self, shift: Shift) -> Bool {
   if @entry is some(entry) { entry.final.advance == entry.smoothed - shift }
