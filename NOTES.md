@@ -24,13 +24,14 @@ None.
     `exhaust` and as much torque or more.
 12. `--retard` never makes a spark earlier, and never changes a cell's best choice.
 13. `--retard 0` gives the same answers as leaving the option out.
-14. Standard error names exactly the entries that didn't get my retard.
+14. Standard error names exactly the entries that didn't get my retard, and those with too little
+    torque.
 
 ## Other rules
 - Only the controller's own angles are judged, for knock and for the limits alike. No angle outside
   its range, or between its steps, makes a spark too early.
 - Nothing but rules 8 and 11 rules out an angle for being early. One that's past the torque peak only
-  so that the burn ends in time is acceptable. Low torque rules nothing out.
+  so that the burn ends in time is acceptable. Low torque is warned of, and rules nothing out.
 - Peak pressure and exhaust temperature are compared unrounded, and one exactly at its limit keeps it.
 - The exhaust temperature is the gas's own, with nothing added for fuel that has yet to burn.
 - A limit that's left out rules nothing out. One that's `null` is refused, like any other field.
@@ -43,6 +44,9 @@ None.
   if that leaves it too far ahead of a neighbor. One that has to go further than was asked takes its
   neighbors with it, as far as the jumps need.
 - An entry is `D` if `--retard` moved it at all. One that it couldn't move keeps its letter.
+- Standard error has the count of short entries, then the delays, then the entries with too little
+  torque, and last the counts of marked and rough cells. Short and long delays share one list, and an
+  entry can be named for both its delay and its torque.
 - Load is the absolute pressure in the cylinder as the intake valve closes.
 - The knock delay has one Arrhenius formula. The user gives its constants, and not an expression.
 - The unburned gas exchanges heat with the wall until some of the charge has burned, and not after.

@@ -43,6 +43,12 @@ or a spark far past the peak can pass. Only the controller's own angles are judg
 the limits alike. With a range of 62 to 75, the example's engine at 500 rpm and 130 kPa gets
 `62.25 R`, whose torque is negative.
 
+Standard error warns of each entry whose torque is at most a quarter of the most among its cell's
+candidates, acceptable or not. That includes any torque of zero or less. The entry and its status
+stay as they are:
+
+    sparkmap: 500 rpm, 130 kPa: too little torque
+
 A cell with no acceptable angle reads `none`. A `!` flags a *rough* cell, which is too far ahead of a
 neighbor but has no later acceptable angle.
 
@@ -53,8 +59,8 @@ These print CSV:
     tmp/sparkmap sweep examples/engine.json --rpm 2000 --kpa 110               # every candidate
     tmp/sparkmap trace examples/engine.json --rpm 2000 --kpa 110 --advance 15  # one cycle
 
-The exit code is 1 if the table was printed but has a marked or rough cell, 2 for bad input, and 3
-if the results couldn't be written, as to a full disk or a closed pipe.
+The exit code is 1 if the table was printed but has a marked or rough cell or an entry with too little
+torque, 2 for bad input, and 3 if the results couldn't be written, as to a full disk or a closed pipe.
 
 ## Pressure and exhaust limits
 [examples/boosted.json](examples/boosted.json) is the same engine under boost, with both limits:
@@ -213,12 +219,15 @@ What you're told about a cell:
   candidates have, or those later than a rough cell's entry. It reads `range` exactly when there are no
   such candidates, and is empty for an `ok` cell.
 - Its `status` is true, and a rough cell has its `!` in the text table. `--format csv` has no letters
-  and no `!`, so there only the warning and the exit code tell you that some cell is rough.
+  and no `!`, so there only the warning tells you that some cell is rough.
 
 The command:
 - No simulation starts with a charge or a wall below 200 K, or with a load below 5 kPa.
 - A valid setup is refused a table exactly when one of its simulations reports an overflow.
-- There's a warning exactly when some cell is marked or rough.
+- There's a warning exactly when some cell is marked or rough, or some entry has at most a quarter of
+  the torque of one of its cell's candidates. So with no warning, every entry's torque is above zero.
+- A line is made for each entry with too little torque, and for no other entry. What the lines say,
+  their order and the counts below them are only tested.
 - Once the command line is accepted, the exit code is 2 if the command fails, and 3 if its results are
   lost. Otherwise it's 1 with a warning, and 0 without.
 
@@ -227,7 +236,7 @@ These are only tested:
   bad command line.
 - That each cell is printed in its place, with its own angle and numbers, or with `none` if it's marked.
   That only a rough cell has a `!`, and that `held_by` is in order with no repeats.
-- The legend, the counts on standard error, and all that `sweep` and `trace` print.
+- The legend, that the lines and counts reach standard error, and all that `sweep` and `trace` print.
 - That `--retard 0` prints just what no option does, and what counts as an overflow.
 
 The physics is only tested, and that includes the peak pressure and the exhaust temperature: against

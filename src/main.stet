@@ -42,7 +42,7 @@ Command is cli.Cli
 BuildOptions is cli.Cli { format as "--format", retard as "--retard DEG" }
 
 // A warning changes the exit code, and a note doesn't.
-type Output { text: Text, notes: List<Text> = [], warning: LogLine? = none }
+type Output { text: Text, notes: List<Text> = [], warnings: List<Text> = [] }
 
 type ValveIsOpen {}
 
@@ -55,12 +55,12 @@ fn read_setup(file: cli.File) -> Setup { setup.parse(io.reader(file.path()).read
 fn build(setup: Setup, options: BuildOptions) -> Output {
   claim if succeeds {
     built = timing_map.build(setup, options.retard)
-    (result.warning is none)
+    result.warnings.is_empty()
       == (timing_map.is_ready(built) and timing_map.has_no_weak_entry(setup, built))
   }
 
   // No table passes in silence with an entry that doesn't drive the engine.
-  claim if succeeds and result.warning is none {
+  claim if succeeds and result.warnings.is_empty() {
     every row in timing_map.build(setup, options.retard) {
       every cell in row { cell.entry is some(entry) and entry.final.torque_nm() > 0.0 }
     }
@@ -74,7 +74,7 @@ fn build(setup: Setup, options: BuildOptions) -> Output {
   }
 
   notes = report.retard_notes(setup, cells, options.retard)
-  Output { text, notes, warning: report.warning(cells) }
+  Output { text, notes, warnings: report.warnings(cells) }
 }
 
 fn sweep_cell(setup: Setup, options: SweepOptions) -> Output {
@@ -104,7 +104,7 @@ fn main() -> u8 {
   claim if run failed _ { result == 2 and io.printed() == "".bytes }
   claim every run(_) returned output {
     if io.printed() == output.text.bytes {
-      result == if output.warning is none { 0 } else { 1 }
+      result == if output.warnings.is_empty() { 0 } else { 1 }
     } else {
       result == 3
     }
@@ -118,7 +118,6 @@ fn main() -> u8 {
     return io.report(output_lost, "sparkmap: the output is incomplete: {e}")
   }
 
-  for note in output.notes { Log.line("sparkmap: {system.unquoted_line(note)}") }
-  warning = output.warning else return 0
-  io.report(needs_attention, "sparkmap: {warning}")
+  for line in output.notes + output.warnings { Log.line("sparkmap: {system.unquoted_line(line)}") }
+  if output.warnings.is_empty() { 0 } else { needs_attention }
 }

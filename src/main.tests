@@ -880,3 +880,20 @@ test "standard error names exactly the entries with at most a quarter of their c
     expect ran.exit_code == if is_ready { 0 } else { 1 }
   })
 }
+
+test "the retard's lines come first, then those on torque, and then the counts" with scenarios {
+  stderr = """
+    sparkmap: entries that can't be delayed as far as --retard asks: 3
+    sparkmap: 1000 rpm, 160 kPa: delayed by 0.0, not 3.0
+    sparkmap: 6000 rpm, 160 kPa: delayed by 0.0, not 3.0
+    sparkmap: 6000 rpm, 400 kPa: delayed by 0.0, not 3.0
+    sparkmap: 6000 rpm, 160 kPa: too little torque
+    sparkmap: 6000 rpm, 400 kPa: too little torque
+    sparkmap: cells with no acceptable angle: 1; cells left rough: 1
+
+    """
+  with_setup(unburned_setup([1000.0, 6000.0], [160.0, 400.0]), () => {
+    ran = run_command("build engine.json --retard 3 --format {each("text", "csv", "cells")}")
+    expect ran.exit_code == 1 and ran.stderr == stderr
+  })
+}

@@ -230,14 +230,38 @@ fn to_csv(rows: Grid<Text>) -> Text {
   writer.take_text()
 }
 
-// Says how much of the table needs a person's attention, if any does.
-pub fn warning(cells: Grid<Cell>) -> LogLine? {
-  claim (result is none) == timing_map.is_ready(cells)
+// Says what in the table needs a person's attention, if anything does.
+pub fn warnings(cells: Grid<Cell>) -> List<Text> {
+  claim result.is_empty()
+    == (timing_map.is_ready(cells) and every row in cells {
+      every cell in row { not cell.is_weak() }
+    })
 
+  claim every row in cells {
+    every cell in row {
+      if weakness(cell) is some(line) { result.has(line) }
+    }
+  }
+
+  // The last line may be the counts.
+  claim every at, line in result {
+    at == result.size - 1 or any row in cells {
+      any cell in row { weakness(cell) == line }
+    }
+  }
+
+  lines = cell_lines(cells, weakness)
   marked = count(cells, cell => cell.entry is none)
   rough = count(cells, cell => cell.is_rough())
-  if marked == 0 and rough == 0 { return none }
-  "cells with no acceptable angle: {marked}; cells left rough: {rough}"
+  if marked == 0 and rough == 0 { return lines }
+  lines + ["cells with no acceptable angle: {marked}; cells left rough: {rough}"]
+}
+
+fn weakness(cell: Cell) -> Text? {
+  claim (result is none) == not cell.is_weak()
+
+  if not cell.is_weak() { return none }
+  "{place_text(cell)}: too little torque"
 }
 
 // Someone who counts on the retard has to hear where it fell short or went further, which neither a

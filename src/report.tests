@@ -36,7 +36,7 @@ test "the retard's line in the legend comes after smoothing's" {
   best = sweep.run_trial(sample_engine, full_load, 3)
   final = sweep.run_trial(sample_engine, full_load, 0)
   cells = [Advance(3), Advance(0)].map(smoothed => {
-    entry = timing_map.Entry { final, best, smoothed, is_rough: false }
+    entry = timing_map.Entry { final, best, smoothed, is_rough: false, most_torque_nm: 50.0 }
     Cell { point: full_load, limit: :range, entry, later_faults: [] }
   })
 
@@ -46,14 +46,46 @@ test "the retard's line in the legend comes after smoothing's" {
 test "a delay is written in full, though it's longer than any advance" {
   best = sweep.run_trial(sample_engine, full_load, 120)
   final = sweep.run_trial(sample_engine, full_load, -120)
-  entry = timing_map.Entry { final, best, smoothed: 120, is_rough: false }
+  entry = timing_map.Entry { final, best, smoothed: 120, is_rough: false, most_torque_nm: 50.0 }
   cell = Cell { point: full_load, limit: :range, entry, later_faults: [] }
   expect retard_notes(small_setup, [[cell]], 1) == ["2000 rpm, 100 kPa: delayed by 240, not 3"]
+}
+
+fn is_warned_of(torque_nm: F64, most_torque_nm: F64) -> Bool {
+  var trial = sweep.run_trial(sample_engine, full_load, 0)
+  trial.outcome.torque_nm = torque_nm
+  entry = timing_map.Entry {
+    final: trial,
+    best: trial,
+    smoothed: 0,
+    is_rough: false,
+    most_torque_nm,
+  }
+
+  warnings([[Cell { point: full_load, limit: :range, entry, later_faults: [] }]])
+    == ["2000 rpm, 100 kPa: too little torque"]
+}
+
+test is_warned_of {
+  10.0, 40.0         => true
+  10.000000001, 40.0 => false
+  10.0, 39.999999999 => false
+  1e-9, 1e-9         => false
+  0.0, 0.0           => true
+  -4.0, -4.0         => true
+  -4.0, 40.0         => true
 }
 
 // No built table has such a cell, since the latest angle of all is never ahead of a neighbor's.
 test "a rough cell with no later candidate is held by the range" {
   trial = sweep.run_trial(sample_engine, full_load, 0)
-  entry = timing_map.Entry { final: trial, best: trial, smoothed: 0, is_rough: true }
+  entry = timing_map.Entry {
+    final: trial,
+    best: trial,
+    smoothed: 0,
+    is_rough: true,
+    most_torque_nm: 50.0,
+  }
+
   expect held_by(Cell { point: full_load, limit: :range, entry, later_faults: [] }) == "range"
 }

@@ -174,6 +174,13 @@ pub spec fn is_peak(trials: [Trial], at: Int) -> Bool {
     and every later in 0..at { trials[later].torque_nm() < trials[at].torque_nm() }
 }
 
+pub fn find_peak(trials: [Trial]) -> Size {
+  require not trials.is_empty()
+  claim result < trials.size and is_peak(trials, result)
+
+  trials.find_max_by(trial => trial.torque_nm()) else panic("there is a trial")
+}
+
 pub spec fn is_too_early_with_cause(trials: [Trial]) -> Bool {
   every at, trial in trials {
     if trial.verdict == :too_early { has_later_harm(trials, at, trial.torque_nm()) }
@@ -206,10 +213,9 @@ fn find_limiting(trials: [Trial], best: Trial?) -> Size {
   require not trials.is_empty()
   claim result < trials.size and sets_limit(trials, best, result)
 
-  peak = trials.find_max_by(trial => trial.torque_nm()) else panic("there is a trial")
-  chosen = best else return peak
+  chosen = best else return find_peak(trials)
   rivals = List.filled_by(trials.size, at => at).filter(at => trials[at].is_rival_of(chosen))
-  rivals.min_by(at => trials[at].distance_to(chosen)) else peak
+  rivals.min_by(at => trials[at].distance_to(chosen)) else find_peak(trials)
 }
 
 // The trial at this position is what the limit says it is.

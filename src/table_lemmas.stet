@@ -68,6 +68,32 @@ proof fn peak_is_true(setup: Setup, point: OperatingPoint, trials: [Trial], at: 
   prove is_peak(setup, point, trials[at])
 }
 
+proof fn most_torque_is_true(setup: Setup, point: OperatingPoint, trials: [Trial], at: Int) {
+  require sweep.is_in_order(trials) and is_whole_sweep(setup, point, trials)
+  require 0 <= at < trials.size and sweep.is_peak(trials, at)
+  claim is_most_torque(setup, point, trials[at].torque_nm())
+
+  peak_is_true(setup, point, trials, at)
+}
+
+proof fn most_stands_for_all(setup: Setup, point: OperatingPoint, most_nm: F64, torque_nm: F64) {
+  require is_most_torque(setup, point, most_nm)
+  claim exceeds_every_candidate(setup, point, torque_nm) == (torque_nm > most_nm)
+}
+
+proof fn weakness_is_true(setup: Setup, point: OperatingPoint, entry: Entry) {
+  require is_most_torque(setup, point, entry.most_torque_nm) and is_sound(setup, point, entry.final)
+  claim entry.is_weak() == not has_useful_torque(setup, point, entry.final)
+  claim if entry.final.torque_nm() <= 0.0 { entry.is_weak() }
+
+  most_stands_for_all(setup, point, entry.most_torque_nm, 4.0 * entry.final.torque_nm())
+  most_stands_for_all(setup, point, entry.most_torque_nm, entry.final.torque_nm())
+  prove not exceeds_every_candidate(setup, point, entry.final.torque_nm())
+  prove if entry.final.torque_nm() <= 0.0 {
+    4.0 * entry.final.torque_nm() <= entry.final.torque_nm()
+  }
+}
+
 proof fn rival_is_true(setup: Setup, point: OperatingPoint, trials: [Trial], best: Trial, at: Int) {
   require sweep.is_in_order(trials) and is_whole_sweep(setup, point, trials)
   require any trial in trials { identical(trial, best) }

@@ -2,7 +2,7 @@
 // simulations, and never of how the table was worked out.
 part of timing_map
 
-// The cell needs nobody's attention.
+// The cell is neither marked nor rough.
 pub spec fn Cell.is_ready(self) -> Bool { @entry is some(entry) and not entry.is_rough }
 
 pub spec fn is_ready(cells: Grid<Cell>) -> Bool {
@@ -11,14 +11,18 @@ pub spec fn is_ready(cells: Grid<Cell>) -> Bool {
   }
 }
 
-// The trial has more than a quarter of the torque of each of its cell's candidates.
-spec fn has_useful_torque(setup: Setup, point: OperatingPoint, trial: Trial) -> Bool {
+spec fn exceeds_every_candidate(setup: Setup, point: OperatingPoint, torque_nm: F64) -> Bool {
+  opaque
   every advance: Advance {
-    if setup.controller.can_use(advance)
-        and sweep.run_trial(setup.engine, point, advance) returns other {
-      4.0 * trial.torque_nm() > other.torque_nm()
+    if setup.controller.can_use(advance) {
+      sweep.run_trial(setup.engine, point, advance) returns other and torque_nm > other.torque_nm()
     }
   }
+}
+
+// The trial has more than a quarter of the torque of each of its cell's candidates.
+spec fn has_useful_torque(setup: Setup, point: OperatingPoint, trial: Trial) -> Bool {
+  exceeds_every_candidate(setup, point, 4.0 * trial.torque_nm())
 }
 
 pub spec fn has_no_weak_entry(setup: Setup, cells: Grid<Cell>) -> Bool {
@@ -99,6 +103,21 @@ spec fn is_peak(setup: Setup, point: OperatingPoint, peak: Trial) -> Bool {
   }
 }
 
+spec fn is_most_torque(setup: Setup, point: OperatingPoint, torque_nm: F64) -> Bool {
+  opaque
+  (any advance: Advance {
+    setup.controller.can_use(advance)
+      and sweep.run_trial(setup.engine, point, advance) returns peak
+      and peak.torque_nm() == torque_nm
+  })
+    and every advance: Advance {
+      if setup.controller.can_use(advance) {
+        sweep.run_trial(setup.engine, point, advance) returns other
+          and other.torque_nm() <= torque_nm
+      }
+    }
+}
+
 // The candidate beats the best choice, by more torque or by as much at a later angle, and it isn't
 // too early.
 spec fn is_rival(setup: Setup, point: OperatingPoint, best: Advance, advance: Advance) -> Bool {
@@ -168,6 +187,8 @@ pub spec fn Cell.is_right(self, setup: Setup) -> Bool {
     and entry.final.outcome.knock_integral <= 1.0 - setup.engine.knock.margin
     and entry.final.outcome.burns_in_time
     and keeps_limits(setup, entry.final)
+    and entry.is_weak() == not has_useful_torque(setup, @point, entry.final)
+    and (if entry.final.torque_nm() <= 0.0 { entry.is_weak() })
     and is_sound(setup, @point, entry.best)
     and has_most_torque(setup, @point, entry.best)
     and (if entry.final.advance == entry.smoothed {

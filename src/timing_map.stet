@@ -4,7 +4,7 @@ part table_retard, table_rules, table_lemmas
 
 import parallel
 import ./controller { Advance, Degrees, Retard, Shift }
-import ./quantities { Load, OperatingPoint }
+import ./quantities { Finite, Load, OperatingPoint }
 import ./setup { Setup }
 import ./smoothing { Grid, Jump, Ladder }
 import ./sweep { Limit, Trial, Verdict }
@@ -21,7 +21,8 @@ pub data Entry {
   final: Trial,
   best: Trial,
   smoothed: Advance,  // Where the entry would be with no retard.
-  is_rough: Bool,     // It's too far ahead of a neighbor, and has no later angle that's acceptable.
+  is_rough: Bool,  // It's too far ahead of a neighbor, and has no later angle that's acceptable.
+  most_torque_nm: Finite,  // Among all of the cell's candidates, whether they're acceptable or not.
 }
 
 pub fn Cell.advance(self) -> Advance? { @entry?.final.advance }
@@ -30,9 +31,14 @@ pub fn Cell.smoothed(self) -> Advance? { @entry?.smoothed }
 
 pub fn Cell.is_rough(self) -> Bool { @entry is some(entry) and entry.is_rough }
 
+pub fn Cell.is_weak(self) -> Bool { @entry is some(entry) and entry.is_weak() }
+
 pub fn Entry.is_delayed(self) -> Bool { @final.advance < @best.advance }
 
 pub fn Entry.retarded_by(self) -> Degrees { @smoothed - @final.advance }
+
+// Multiplying by 4 is exact, so nothing is rounded.
+pub fn Entry.is_weak(self) -> Bool { 4.0 * @final.torque_nm() <= @most_torque_nm }
 
 pub fn build(setup: Setup, retard: Retard = 0) -> Grid<Cell> {
   claim succeeds == every load_kpa in setup.loads_kpa { can_simulate_row(setup, load_kpa) }
@@ -212,12 +218,14 @@ type Survey {
   choices: List<Trial>,
   acceptable: List<Advance>,  // A retard may ask for one of these that isn't among the choices.
   later_faults: List<Verdict>,
+  most_torque_nm: Finite,
 }
 
 spec fn Survey.is_right(self, setup: Setup) -> Bool {
   opaque
   if not is_limited_by(setup, @point, @choices.last()?.advance, @limit) { return false }
   if not is_held_by(setup, @point, @choices.first()?.advance, @later_faults) { return false }
+  if not is_most_torque(setup, @point, @most_torque_nm) { return false }
   best = @choices.last()
     else return every advance: Advance { not is_acceptable(setup, @point, advance) }
   sweep.is_in_order(@choices)
@@ -287,7 +295,9 @@ fn survey(setup: Setup, point: OperatingPoint) -> Survey {
   later_faults = sweep.later_faults(trials)
   proof faults_are_complete(setup, point, trials, choices.first()?.advance, later_faults)
   acceptable = sweep.acceptable_angles(trials)
-  found = Survey { point, limit, choices, acceptable, later_faults }
+  most_torque_nm = trials[sweep.find_peak(trials)].torque_nm()
+  proof most_torque_is_true(setup, point, trials, sweep.find_peak(trials))
+  found = Survey { point, limit, choices, acceptable, later_faults, most_torque_nm }
   prove found.is_right(setup)
   proof offers_are_complete(setup, found)
   found
@@ -372,10 +382,7 @@ fn Survey.finish(self, setup: Setup, smoothed: Advance?, held: Advance?, is_roug
     if improves_on(setup, @point, other, advance) { advance < best.advance }
   }
 
-  Cell {
-    point: @point,
-    limit: @limit,
-    entry: Entry { final, best, smoothed: before, is_rough },
-    later_faults: @later_faults,
-  }
+  entry = Entry { final, best, smoothed: before, is_rough, most_torque_nm: @most_torque_nm }
+  proof weakness_is_true(setup, @point, entry)
+  Cell { point: @point, limit: @limit, entry, later_faults: @later_faults }
 }
