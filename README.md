@@ -52,6 +52,10 @@ stay as they are:
 A cell with no acceptable angle reads `none`. A `!` flags a *rough* cell, which is too far ahead of a
 neighbor but has no later acceptable angle.
 
+A marked cell holds no neighbor back, so **worse fuel can make its neighbors earlier.** In the example,
+going from octane 82 to 81 marks 1000 rpm at 130 kPa, and moves the rest of that row about 7 degrees
+earlier. Each entry still keeps the knock margin.
+
 These print CSV:
 
     tmp/sparkmap build examples/engine.json --format csv    # the bare table
@@ -240,7 +244,23 @@ These are only tested:
 - That `--retard 0` prints just what no option does, and what counts as an overflow.
 
 The physics is only tested, and that includes the peak pressure and the exhaust temperature: against
-the Otto cycle, worked examples, and a separate Runge-Kutta solution of the same equations. That
-agrees to 0.1% over a wide range of engines, with Wiebe burns (`a` from 1 to 100, `m` from 1 to 4)
-and with measured curves of up to 400 points, smooth or jagged. Nothing has been compared with a
-real engine.
+the Otto cycle, worked examples, and a separate Runge-Kutta solution of the same equations. Nothing has
+been compared with a real engine. The two solutions agree to 0.1% on cases drawn from these ranges,
+where torque's error is measured against a mean effective pressure of ten times the load:
+
+| What | Tested range |
+|-|-|
+| Speed | 500 to 9,000 rpm |
+| Load | 20 to 300 kPa |
+| Spark advance | −20 to 60 degrees |
+| Bore | 50 to 130 mm, with the example's stroke of 90 and rod of 145 |
+| Compression ratio | 7 to 15 |
+| Each valve event | 90 to 180 degrees from top dead center |
+| Charge | 280 to 400 K, with `gamma` from 1.25 to 1.4 |
+| Burn | `duration_deg` from 20 to 90, watched until 0.7 to 0.99 has burned |
+| Burn curve | Wiebe's with `a` 5 and `m` from 1 to 4, or up to 400 measured points, smooth or jagged |
+| Heat loss | `scale` from 0 to 6 |
+
+The example's own engine is also tested with `a` from 1 to 100, and with each constant in turn 15%
+lower. **Outside these ranges the numbers can be well off, with no warning.** With a bore of 22 mm and
+a `gamma` of 1.64, at 150 rpm, one peak pressure was 48% too high.
