@@ -64,16 +64,12 @@ proof fn peak_is_true(setup: Setup, point: OperatingPoint, trials: [Trial], at: 
   require 0 <= at < trials.size and sweep.is_peak(trials, at)
   claim sweep.run_trial(setup.engine, point, trials[at].advance) returns alone
     and is_peak(setup, point, alone)
-
-  prove is_peak(setup, point, trials[at])
 }
 
 proof fn most_torque_is_true(setup: Setup, point: OperatingPoint, trials: [Trial], at: Int) {
   require sweep.is_in_order(trials) and is_whole_sweep(setup, point, trials)
   require 0 <= at < trials.size and sweep.is_peak(trials, at)
   claim is_most_torque(setup, point, trials[at].torque_nm())
-
-  peak_is_true(setup, point, trials, at)
 }
 
 proof fn most_stands_for_all(setup: Setup, point: OperatingPoint, most_nm: F64, torque_nm: F64) {
@@ -100,10 +96,6 @@ proof fn rival_is_true(setup: Setup, point: OperatingPoint, trials: [Trial], bes
   require 0 <= at < trials.size and trials[at].is_rival_of(best)
   require sweep.sets_limit(trials, best, at)
   claim is_nearest_rival(setup, point, best.advance, trials[at].advance)
-
-  prove every trial in trials {
-    trial.is_rival_of(best) == is_rival(setup, point, best.advance, trial.advance)
-  }
 }
 
 proof fn limit_is_true(
