@@ -67,6 +67,7 @@ fn build(setup: Setup, options: BuildOptions) -> Output {
   }
 
   cells = timing_map.build(setup, options.retard)
+  proof timing_map.weak_cells_are_true(setup, cells)
   text = match options.format {
     :text => report.table_text(setup, cells)
     :csv => report.table_csv(setup, cells)

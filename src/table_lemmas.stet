@@ -90,6 +90,13 @@ proof fn weakness_is_true(setup: Setup, point: OperatingPoint, entry: Entry) {
   }
 }
 
+pub proof fn weak_cells_are_true(setup: Setup, cells: Grid<Cell>) {
+  require has_right_cells(setup, cells)
+  claim has_no_weak_entry(setup, cells) == every row in cells {
+    every cell in row { not cell.is_weak() }
+  }
+}
+
 proof fn rival_is_true(setup: Setup, point: OperatingPoint, trials: [Trial], best: Trial, at: Int) {
   require sweep.is_in_order(trials) and is_whole_sweep(setup, point, trials)
   require any trial in trials { identical(trial, best) }
