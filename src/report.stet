@@ -243,9 +243,9 @@ pub fn warnings(cells: Grid<Cell>) -> List<Text> {
     }
   }
 
-  // The last line may be the counts.
+  // The last line has the counts, if there's anything to count.
   claim every at, line in result {
-    at == result.size - 1 or any row in cells {
+    (at == result.size - 1 and not timing_map.is_ready(cells)) or any row in cells {
       any cell in row { weakness(cell) == line }
     }
   }
@@ -253,6 +253,7 @@ pub fn warnings(cells: Grid<Cell>) -> List<Text> {
   lines = cell_lines(cells, weakness)
   marked = count(cells, cell => cell.entry is none)
   rough = count(cells, cell => cell.is_rough())
+  prove (marked == 0 and rough == 0) == timing_map.is_ready(cells)
   if marked == 0 and rough == 0 { return lines }
   lines + ["cells with no acceptable angle: {marked}; cells left rough: {rough}"]
 }
@@ -278,9 +279,15 @@ pub fn retard_notes(setup: Setup, cells: Grid<Cell>, retard: Retard) -> List<Tex
     }
   }
 
-  // The first line may be the count.
+  // The first line has the count, if some entry falls short.
+  spec is_any_short = any row in cells {
+    any cell in row {
+      cell.entry is some(entry) and entry.final.advance > entry.smoothed - asked
+    }
+  }
+
   claim every at, line in result {
-    at == 0 or any row in cells {
+    (at == 0 and is_any_short) or any row in cells {
       any cell in row { missed_retard(setup, cell, asked) == line }
     }
   }
