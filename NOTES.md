@@ -1,7 +1,11 @@
 # Notes
 
 ## Open questions about the spec
-None.
+- **Should a cell say so when two things hold it at once?** An angle has one verdict, and knock comes
+  first. So a cell reads `K` if its next angle knocks and is also over the pressure limit, and **better
+  fuel alone gains nothing there.** With examples/boosted.json at only 3500 rpm and 140 kPa, the cell is
+  `24.0 K`, and 25.5 has a knock integral of 0.93 and a peak of 7,625 kPa. The alternative is to list
+  every fault of that angle in `held_by`.
 
 ## Rules that must always hold
 1. No entry in my table is predicted to knock: each is simulated again at its final angle, and keeps
