@@ -4,7 +4,8 @@ import server/scenarios { CommandResult, run_command, start_command }
 import ./controller { Controller, Degrees }
 import ./limits { Limits }
 import ./samples {
-  boosted_file, boosted_setup, constant_delay, rough_setup, sample_file, small_setup, wide_setup,
+  Pick, boosted_file, boosted_setup, constant_delay, drawn_setup, example_at, example_file,
+  rough_setup, small_setup, unburned_setup, wide_setup,
 }
 import ./smoothing { Smoothing }
 
@@ -215,9 +216,8 @@ test "cells whose clear sparks are all too early put no limit on their neighbors
 }
 
 test "a fast burn can be too early within an ordinary range" with scenarios {
-  var setup = Setup { ..wide_setup, speeds_rpm: [500.0], loads_kpa: [130.0] }
+  var setup = example_at([500.0], [130.0])
   setup.engine.burn.duration_deg = 30.0
-  setup.controller.max_advance_deg = 42
   with_setup(setup, () => {
     ran = run_command("build engine.json --format cells")
     expect ran.stdout.lines()[1..] == ["500,130,marked,knock,,,,,,knock,,,,,,knock"]
@@ -314,14 +314,8 @@ test "smoothing stops short of the exhaust limit, and leaves the cell rough" wit
 }
 
 test "a pressure limit alone delays a cell, and its neighbors with it" with scenarios {
-  var setup = Setup {
-    ..wide_setup,
-    speeds_rpm: [4000.0, 5000.0, 6000.0],
-    loads_kpa: [100.0, 130.0, 160.0],
-  }
-
+  var setup = example_at([4000.0, 5000.0, 6000.0], [100.0, 130.0, 160.0])
   setup.engine.limits = Limits { max_peak_kpa: 6450.0 }
-  setup.controller.max_advance_deg = 42
   stdout = """
     kPa/rpm,4000,5000,6000
     100,30.00,32.25,34.50
@@ -471,12 +465,6 @@ test "a rough cell isn't held by the faults of earlier sparks" with scenarios {
   })
 }
 
-// The first example, at other speeds and loads.
-fn bench_setup(take speeds_rpm: setup.Axis<Positive>, take loads_kpa: setup.Axis<Load>) -> Setup {
-  controller = Controller { ..wide_setup.controller, max_advance_deg: 42 }
-  Setup { ..wide_setup, controller, speeds_rpm, loads_kpa }
-}
-
 test "a retard delays every entry, and gives it the letter D" with scenarios {
   stdout = """
     Spark advance, in degrees before top dead center
@@ -489,7 +477,7 @@ test "a retard delays every entry, and gives it the letter D" with scenarios {
     D  delayed by --retard
 
     """
-  with_setup(bench_setup([1000.0, 2000.0, 3000.0], [50.0, 90.0, 130.0]), () => {
+  with_setup(example_at([1000.0, 2000.0, 3000.0], [50.0, 90.0, 130.0]), () => {
     expect run_command("build engine.json --retard 3") == CommandResult { exit_code: 0, stdout }
   })
 }
@@ -508,7 +496,7 @@ test "a retard of 0 changes nothing" with scenarios {
     S  delayed by smoothing
 
     """
-  with_setup(bench_setup([1000.0, 2000.0, 3000.0], [50.0, 90.0, 130.0]), () => {
+  with_setup(example_at([1000.0, 2000.0, 3000.0], [50.0, 90.0, 130.0]), () => {
     expect run_command("build engine.json --retard 0") == CommandResult { exit_code: 0, stdout }
     expect run_command("build engine.json") == CommandResult { exit_code: 0, stdout }
   })
@@ -516,7 +504,7 @@ test "a retard of 0 changes nothing" with scenarios {
 
 test "a retard is rounded up to whole steps" with scenarios {
   stdout = "kPa/rpm,1000,2000\n90,7.50,13.50\n130,0.00,6.00\n140,-2.25,3.75\n"
-  with_setup(bench_setup([1000.0, 2000.0], [90.0, 130.0, 140.0]), () => {
+  with_setup(example_at([1000.0, 2000.0], [90.0, 130.0, 140.0]), () => {
     for retard in ["1.50000001", "2", "2.25"] {
       expect run_command("build engine.json --retard {retard} --format csv")
         == CommandResult { exit_code: 0, stdout }
@@ -527,7 +515,7 @@ test "a retard is rounded up to whole steps" with scenarios {
 test "a retard that's a whole number of steps isn't rounded, though a float would be"
     with scenarios {
   controller = Controller { angle_step_deg: 0.3, min_advance_deg: 0, max_advance_deg: 24 }
-  with_setup(Setup { ..bench_setup([1000.0], [110.0]), controller }, () => {
+  with_setup(Setup { ..example_at([1000.0], [110.0]), controller }, () => {
     expect run_command("build engine.json --retard 2.1 --format csv")
       == CommandResult { exit_code: 0, stdout: "kPa/rpm,1000\n110,4.8\n" }
   })
@@ -542,7 +530,7 @@ test "the list of cells has each entry's numbers at its retarded angle" with sce
     2000,110,ok,retard,10.50,46.429,0.4603,4243,1595.5,knock,20.25,48.312,0.8750,5667,1480.4,
 
     """
-  with_setup(bench_setup([1000.0, 2000.0], [70.0, 110.0]), () => {
+  with_setup(example_at([1000.0, 2000.0], [70.0, 110.0]), () => {
     expect run_command("build engine.json --retard 2.25 --format cells")
       == CommandResult { exit_code: 0, stdout }
   })
@@ -562,7 +550,7 @@ test "a retard leaves a marked cell as it is" with scenarios {
 
     """
   stderr = "sparkmap: cells with no acceptable angle: 1; cells left rough: 0\n"
-  with_setup(bench_setup([1000.0, 2000.0], [110.0, 260.0]), () => {
+  with_setup(example_at([1000.0, 2000.0], [110.0, 260.0]), () => {
     expect run_command("build engine.json --retard 0.01")
       == CommandResult { exit_code: 1, stdout, stderr }
   })
@@ -602,7 +590,7 @@ const one_short = "sparkmap: entries that can't be delayed as far as --retard as
 
 test "a retard that's cut short by the range is reported, though the table is ready"
     with scenarios {
-  with_setup(bench_setup([1000.0, 2000.0], [130.0]), () => {
+  with_setup(example_at([1000.0, 2000.0], [130.0]), () => {
     expect run_command("build engine.json --retard 8.25 --format csv")
       == CommandResult { exit_code: 0, stdout: "kPa/rpm,1000,2000\n130,-6.00,0.00\n" }
     expect run_command("build engine.json --retard 8.26 --format csv") == CommandResult {
@@ -616,7 +604,7 @@ test "a retard that's cut short by the range is reported, though the table is re
 test "an entry that a retard leaves short is named, in every format" with scenarios {
   stderr = one_short + "sparkmap: 1000 rpm, 130 kPa: delayed by 8.25, not 12.00\n"
   stdout = "kPa/rpm,1000,2000\n110,-5.25,0.75\n130,-6.00,-3.75\n"
-  with_setup(bench_setup([1000.0, 2000.0], [110.0, 130.0]), () => {
+  with_setup(example_at([1000.0, 2000.0], [110.0, 130.0]), () => {
     expect run_command("build engine.json --retard 12 --format csv")
       == CommandResult { exit_code: 0, stdout, stderr }
     for format in ["text", "cells"] {
@@ -624,17 +612,6 @@ test "an entry that a retard leaves short is named, in every format" with scenar
       expect ran.exit_code == 0 and ran.stderr == stderr
     }
   })
-}
-
-// The boosted example, where a very late spark is cool enough because its fuel is left unburned.
-fn unburned_setup(
-  take speeds_rpm: setup.Axis<Positive>,
-  take loads_kpa: setup.Axis<Load>,
-) -> Setup {
-  var setup = Setup { ..boosted_setup, speeds_rpm, loads_kpa }
-  setup.engine.knock.watch_until_burned = 0.5
-  setup.controller.min_advance_deg = -110
-  setup
 }
 
 test "an entry that's delayed by more than the retard is named, and isn't counted as short"
@@ -658,18 +635,6 @@ test "a cell that a retard leaves rough says what holds it" with scenarios {
     named = "sparkmap: 1000 rpm, 100 kPa: delayed by 9, not 12\n"
     expect ran.exit_code == 1 and ran.stderr == one_short + named + rough_warning
   })
-}
-
-type Pick = Int where 0 <= it <= 2
-
-// Across these, a retard is met exactly, stops short and passes over angles, often in one table.
-fn drawn_setup(picks: [Pick; 5]) -> Setup {
-  var setup = unburned_setup([[1000.0, 2500.5, 4000.0][picks[0]], 6000.0], [90.0, 160.0])
-  setup.loads_kpa = [[20.25, 90.0, 140.0][picks[1]], 160.0]
-  setup.controller.angle_step_deg = [Degrees(4.5), 5.25, 6][picks[2]]
-  setup.controller.min_advance_deg = [Degrees(-6), -95, -110][picks[3]]
-  setup.smoothing.max_speed_jump_deg = [Degrees(0), 12, 360][picks[4]]
-  setup
 }
 
 // The fields of each line of CSV that a command prints, below the heading.
@@ -709,7 +674,7 @@ test "standard error names exactly the entries that didn't move by the rounded r
 }
 
 test "a retard is from 0 to 30, with at most 8 decimal places" with scenarios {
-  with_setup(bench_setup([6000.0], [30.0]), () => {
+  with_setup(example_at([6000.0], [30.0]), () => {
     for retard in [
       "-1.5", "-0.00000001", "30.00000001", "30.75", "0.000000001", "nan", "late", "",
     ] {
@@ -742,7 +707,7 @@ const commands: List<Text> = [
 // The machine has the first example in engine.json, with one piece replaced.
 fn with_slip(piece: Str, replacement: Str, scene: fn()) {
   with_setup(small_setup, () => {
-    scenarios.write_file("engine.json", sample_file.replace(piece, replacement))
+    scenarios.write_file("engine.json", example_file.replace(piece, replacement))
     scene()
   })
 }
@@ -779,7 +744,7 @@ test "--kpa is refused below 5, with its unit, and accepted at 5" with scenarios
 }
 
 test "exactly 200 K and 5 kPa are accepted" with scenarios {
-  var setup = bench_setup([1000.0], [5.0, 130.0])
+  var setup = example_at([1000.0], [5.0, 130.0])
   setup.engine.charge.temperature_k = 200.0
   setup.engine.heat_loss.wall_temperature_k = 200.0
   setup.controller.angle_step_deg = 6
@@ -835,7 +800,7 @@ test "an entry with negative torque is warned of, and keeps its angle and status
 
     """
   stderr = "sparkmap: 500 rpm, 130 kPa: too little torque\n"
-  with_setup(Setup { ..bench_setup([500.0], [130.0]), controller }, () => {
+  with_setup(Setup { ..example_at([500.0], [130.0]), controller }, () => {
     expect run_command("build engine.json") == CommandResult { exit_code: 1, stdout, stderr }
     expect run_command("build engine.json --format csv")
       == CommandResult { exit_code: 1, stdout: "kPa/rpm,500\n130,62.25\n", stderr }

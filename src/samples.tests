@@ -1,13 +1,13 @@
-// An ordinary half-liter gasoline cylinder, which the tests share.
+// What the tests share: an ordinary half-liter gasoline cylinder, and every sample setup.
 import ./burn { Burn, Wiebe }
-import ./controller { Controller }
+import ./controller { Controller, Degrees }
 import ./cylinder { Cylinder }
 import ./engine { Charge, Engine }
 import ./heat_loss { HeatLoss }
 import ./knock { Delay, Knock }
 import ./limits { Limits }
-import ./quantities { OperatingPoint }
-import ./setup { Setup }
+import ./quantities { Load, OperatingPoint, Positive }
+import ./setup { Axis, Setup }
 import ./smoothing { Smoothing }
 
 pub const sample_cylinder = Cylinder {
@@ -65,8 +65,21 @@ pub const sample_engine = Engine {
   knock: sample_knock,
 }
 
-// This describes the same engine.
-pub const sample_file: [u8] = embed "../examples/engine.json"
+pub const example_setup = Setup {
+  engine: sample_engine,
+  controller: Controller { angle_step_deg: 0.75, min_advance_deg: -6, max_advance_deg: 42 },
+  smoothing: Smoothing { max_speed_jump_deg: 6, max_load_jump_deg: 7.5 },
+  speeds_rpm: [1000.0, 2000.0, 3000.0, 4000.0, 5000.0, 6000.0],
+  loads_kpa: [30.0, 50.0, 70.0, 90.0, 110.0, 130.0],
+}
+
+// This describes the same setup.
+pub const example_file: [u8] = embed "../examples/engine.json"
+
+// The example, at other speeds and loads.
+pub fn example_at(take speeds_rpm: Axis<Positive>, take loads_kpa: Axis<Load>) -> Setup {
+  Setup { ..example_setup, speeds_rpm, loads_kpa }
+}
 
 pub const small_setup = Setup {
   engine: sample_engine,
@@ -78,9 +91,8 @@ pub const small_setup = Setup {
 
 // This range reaches sparks so early that the charge burns before it's squeezed enough to knock.
 pub const wide_setup = Setup {
-  engine: sample_engine,
-  controller: Controller { angle_step_deg: 0.75, min_advance_deg: -6, max_advance_deg: 60 },
-  smoothing: Smoothing { max_speed_jump_deg: 6, max_load_jump_deg: 7.5 },
+  ..example_setup,
+  controller: Controller { ..example_setup.controller, max_advance_deg: 60 },
   speeds_rpm: [500.0, 1000.0, 2000.0],
   loads_kpa: [100.0, 130.0],
 }
@@ -111,6 +123,57 @@ pub fn rough_setup() -> Setup {
   setup.engine.knock.delay = constant_delay(33.0)
   setup.engine.burn.speed_exponent = -0.5
   setup.smoothing.max_speed_jump_deg = 3
+  setup
+}
+
+// These limits are low enough to bind at loads that don't knock.
+pub fn fragile_setup() -> Setup {
+  var setup = Setup { ..wide_setup, speeds_rpm: [2000.0, 6000.0], loads_kpa: [40.0, 90.0] }
+  setup.engine.limits = Limits { max_peak_kpa: 4000.0, max_exhaust_k: 1545.0 }
+  setup
+}
+
+// The burn pauses after this share of the charge, so neither torque nor knock rises steadily with
+// the advance.
+fn two_stage_setup(share: F64, duration_deg: F64, watch_until_burned: F64) -> Setup {
+  var setup = copy small_setup
+  setup.engine.burn.curve = :points([0.0] + List.filled(6, share) + [1.0])
+  setup.engine.burn.duration_deg = duration_deg
+  setup.engine.knock.watch_until_burned = watch_until_burned
+  setup
+}
+
+// At 130 kPa, the angles from 78 to 93 knock.
+pub fn gap_setup() -> Setup {
+  var setup = two_stage_setup(0.3, 100.0, 0.5)
+  setup.controller.max_advance_deg = 120
+  Setup { ..setup, speeds_rpm: [4000.0], loads_kpa: [70.0, 100.0, 130.0] }
+}
+
+// The torque peaks at about 27 and again at 81, with a dip between.
+pub fn dip_setup() -> Setup {
+  var setup = two_stage_setup(0.4, 120.0, 0.2)
+  setup.controller.max_advance_deg = 90
+  Setup { ..setup, speeds_rpm: [2000.0], loads_kpa: [130.0] }
+}
+
+// The boosted example, where a very late spark is cool enough because its fuel is left unburned.
+pub fn unburned_setup(take speeds_rpm: Axis<Positive>, take loads_kpa: Axis<Load>) -> Setup {
+  var setup = Setup { ..boosted_setup, speeds_rpm, loads_kpa }
+  setup.engine.knock.watch_until_burned = 0.5
+  setup.controller.min_advance_deg = -110
+  setup
+}
+
+pub type Pick = Int where 0 <= it <= 2
+
+// Across these, a retard is met exactly, stops short and passes over angles, often in one table.
+pub fn drawn_setup(picks: [Pick; 5]) -> Setup {
+  var setup = unburned_setup([[1000.0, 2500.5, 4000.0][picks[0]], 6000.0], [90.0, 160.0])
+  setup.loads_kpa = [[20.25, 90.0, 140.0][picks[1]], 160.0]
+  setup.controller.angle_step_deg = [Degrees(4.5), 5.25, 6][picks[2]]
+  setup.controller.min_advance_deg = [Degrees(-6), -95, -110][picks[3]]
+  setup.smoothing.max_speed_jump_deg = [Degrees(0), 12, 360][picks[4]]
   setup
 }
 

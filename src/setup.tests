@@ -1,18 +1,13 @@
 import ./limits { Limits }
-import ./samples { boosted_file, boosted_setup, number_spans, sample_engine, sample_file }
+import ./samples { boosted_file, boosted_setup, example_file, example_setup, number_spans }
 
 // What the user is told, if one piece of the example is replaced.
 fn refusal(piece: Str, replacement: Str) -> Text {
-  _ = parse(sample_file.replace(piece, replacement)) catch e { return "{e}" }
+  _ = parse(example_file.replace(piece, replacement)) catch e { return "{e}" }
   "accepted"
 }
 
-test "the example is read" {
-  setup = parse(sample_file)
-  expect setup.engine == sample_engine
-  expect setup.controller
-    == Controller { angle_step_deg: 0.75, min_advance_deg: -6, max_advance_deg: 42 }
-}
+test "the example is read" { expect parse(example_file) == example_setup }
 
 test "a burn curve may be a list of points" {
   wiebe = `"wiebe": { "a": 5, "m": 2 }`
@@ -31,7 +26,7 @@ test "a number out of range is refused by name" {
 
 // Which of these values the example's field may take. Where two fields share a name, it's either.
 fn accepted_values(field: Str) -> List<F64> {
-  source = json.encode(parse(sample_file))
+  source = json.encode(parse(example_file))
   spans = number_spans(source).filter(((start, _)) => source[..start].ends_with("\"{field}\":"))
   [-0.5, 0.0, 0.5, 1.0, 1.5].filter(value => spans.any(((start, end)) => {
     _ = parse("{source[..start]}{value}{source[end..]}") catch _ { return false }

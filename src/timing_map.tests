@@ -1,8 +1,10 @@
 import json
 import ./burn { Wiebe }
 import ./cycle_model { modeled_outcome }
-import ./limits { Limits }
-import ./samples { boosted_setup, number_spans, rough_setup, small_setup, wide_setup }
+import ./samples {
+  boosted_setup, dip_setup, fragile_setup, gap_setup, number_spans, rough_setup, small_setup,
+  wide_setup,
+}
 import ./setup { parse }
 
 data Modeled { advance: Advance, torque_nm: F64, verdict: Str }
@@ -30,13 +32,6 @@ fn modeled_sweep(setup: Setup, point: OperatingPoint) -> List<Modeled> {
   }
 
   judged
-}
-
-// These limits are low enough to bind at loads that don't knock.
-fn fragile_setup() -> Setup {
-  var setup = Setup { ..wide_setup, speeds_rpm: [2000.0, 6000.0], loads_kpa: [40.0, 90.0] }
-  setup.engine.limits = Limits { max_peak_kpa: 4000.0, max_exhaust_k: 1545.0 }
-  setup
 }
 
 test "each cell's best choice, its mark and what holds it are what the independent model finds" {
@@ -166,33 +161,10 @@ test "a retard stops short of knock, which can leave a cell rough" {
   expect build(setup, 12)[0].map(cell => cell.is_rough()) == [true, false]
 }
 
-// The burn pauses after this share of the charge, so neither torque nor knock rises steadily with
-// the advance.
-fn two_stage_setup(share: F64, duration_deg: F64, watch_until_burned: F64) -> Setup {
-  var setup = copy small_setup
-  setup.engine.burn.curve = :points([0.0] + List.filled(6, share) + [1.0])
-  setup.engine.burn.duration_deg = duration_deg
-  setup.engine.knock.watch_until_burned = watch_until_burned
-  setup
-}
-
-// At 130 kPa, the angles from 78 to 93 knock.
-fn gap_setup() -> Setup {
-  var setup = two_stage_setup(0.3, 100.0, 0.5)
-  setup.controller.max_advance_deg = 120
-  Setup { ..setup, speeds_rpm: [4000.0], loads_kpa: [70.0, 100.0, 130.0] }
-}
-
 test "a retard passes over angles that knock, and takes the neighbors with it" {
   expect entries_of(gap_setup(), 0) == [[111], [102], [96]]
   expect entries_of(gap_setup(), 3) == [[99], [87], [75]]
   expect entries_of(gap_setup(), 21) == [[90], [81], [75]]
-}
-
-fn dip_setup() -> Setup {
-  var setup = two_stage_setup(0.4, 120.0, 0.2)
-  setup.controller.max_advance_deg = 90
-  Setup { ..setup, speeds_rpm: [2000.0], loads_kpa: [130.0] }
 }
 
 test "a retard takes the angle asked for, even if a later one has more torque" {
