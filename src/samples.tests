@@ -74,7 +74,7 @@ pub const example_setup = Setup {
 }
 
 // This describes the same setup.
-pub const example_file: [u8] = embed "../examples/engine.json"
+pub const example_file: Str = embed "../examples/engine.json"
 
 // The example, at other speeds and loads.
 pub fn example_at(take speeds_rpm: Axis<Positive>, take loads_kpa: Axis<Load>) -> Setup {
@@ -110,7 +110,7 @@ pub const boosted_setup = Setup {
 }
 
 // This describes the same setup.
-pub const boosted_file: [u8] = embed "../examples/boosted.json"
+pub const boosted_file: Str = embed "../examples/boosted.json"
 
 pub fn constant_delay(scale_ms: F64) -> Delay {
   Delay { ..sample_knock.delay, scale_ms, octane: 100.0, pressure_exponent: 0.0, activation_k: 0.0 }
