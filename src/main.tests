@@ -2,7 +2,7 @@
 // and each main_*.tests has one more subject.
 import json
 import server/scenarios { CommandResult, run_command, start_command }
-import ./samples { rough_setup, small_setup, unburned_setup }
+import ./samples { example_at, rough_setup, slow_burn_setup, small_setup, unburned_setup }
 
 // The machine has these contents in engine.json.
 pub fn with_file(contents: Str, scene: fn()) {
@@ -18,6 +18,26 @@ test "a complete table has no warning" with scenarios {
     ran = run_command("build engine.json")
     expect ran.stdout.ends_with("30  39 R\n\nR  at the end of the controller's range\n")
     expect ran.exit_code == 0 and ran.stderr == ""
+  })
+}
+
+test "a table is built from a measured burn curve" with scenarios {
+  var setup = example_at([1000.0, 2000.0, 3000.0], [60.0, 120.0])
+  setup.engine.burn.curve = :points([0.0, 0.1, 0.5, 0.9, 1.0])
+  setup.controller.angle_step_deg = 1.5
+  stdout = """
+    Spark advance, in degrees before top dead center
+
+    kPa/rpm    1000    2000    3000
+         60  10.5 S  16.5 S  22.5 S
+        120   3.0 K   9.0 S  15.0 S
+
+    K  held by the knock margin
+    S  delayed by smoothing
+
+    """
+  with_setup(setup, () => {
+    expect run_command("build engine.json") == CommandResult { exit_code: 0, stdout }
   })
 }
 
@@ -64,6 +84,25 @@ test "the list of cells shows what smoothing gave up" with scenarios {
     expect lines[10] == "1000,220,marked,knock,,,,,,knock,,,,,,knock"
     expect lines[8]
       == "3000,130,ok,smoothing,9,54.143,0.3326,4436,1687.5,knock,21,58.359,0.7536,6393,1549.8,"
+  })
+}
+
+test "a cell reads B if a better spark would burn too late, whether it's marked or not"
+    with scenarios {
+  stdout = """
+    Spark advance, in degrees before top dead center
+
+    kPa/rpm  1000  4000    6000
+         40  48 T  84 B  none B
+
+    T     at the torque peak
+    B     held by a burn that ends too late
+    none  no angle is acceptable
+
+    """
+  stderr = "sparkmap: cells with no acceptable angle: 1; cells left rough: 0\n"
+  with_setup(slow_burn_setup([1000.0, 4000.0, 6000.0]), () => {
+    expect run_command("build engine.json") == CommandResult { exit_code: 1, stdout, stderr }
   })
 }
 

@@ -29,6 +29,23 @@ test "bad input prints no table" with scenarios {
   })
 }
 
+test "a setup that isn't JSON is refused, with the line and column" with scenarios {
+  stderr = "sparkmap: the setup isn't valid JSON, at line 3, column 3\n"
+  with_file("\{\n  \"speeds_rpm\": [1000]\n  \"loads_kpa\": [100]\n}\n", () => {
+    expect run_command("build engine.json") == CommandResult { exit_code: 2, stderr }
+  })
+}
+
+test "an overflow is refused, with the speed and load of its cell" with scenarios {
+  var setup = example_at([2000.0], [100.0])
+  setup.engine.charge.gamma = 1e6
+  stderr = "sparkmap: the simulation overflowed at 2000 rpm and 100 kPa: "
+    + "check the constants and their units\n"
+  with_setup(setup, () => {
+    expect run_command("build engine.json") == CommandResult { exit_code: 2, stderr }
+  })
+}
+
 test "a limit of 0 prints no table" with scenarios {
   with_file(boosted_file.replace("1650", "0"), () => {
     stderr = "sparkmap: \"engine.limits.max_exhaust_k\": must be above 0\n"
@@ -87,6 +104,21 @@ test "an impossible speed or spark is refused" with scenarios {
     for advance in [135, -130] {
       expect run_command("trace engine.json --rpm 3000 --kpa 130 --advance {advance}")
         == CommandResult { exit_code: 2, stderr }
+    }
+  })
+}
+
+test "the example can't be swept at a load in bar, or traced from an open valve" with scenarios {
+  with_file(example_file, () => {
+    for (command, message) in [
+      ("sweep engine.json --kpa 1.1", "--kpa: must be 5 or more, in kPa (see --help)"),
+      (
+        "trace engine.json --kpa 110 --advance 135",
+        "--advance would fire the spark while a valve is open",
+      ),
+    ] {
+      expect run_command("{command} --rpm 2000")
+        == CommandResult { exit_code: 2, stderr: "sparkmap: {message}\n" }
     }
   })
 }

@@ -121,6 +121,26 @@ test "a cell that pressure holds reads P, though its torque peak knocks" with sc
   })
 }
 
+test "a cell reads K if its next angle knocks, though that also breaks the pressure limit"
+    with scenarios {
+  stdout = """
+    Spark advance, in degrees before top dead center
+
+    kPa/rpm    3500
+        140  24.0 K
+
+    K  held by the knock margin
+
+    """
+  with_setup(Setup { ..boosted_setup, speeds_rpm: [3500.0], loads_kpa: [140.0] }, () => {
+    expect run_command("build engine.json") == CommandResult { exit_code: 0, stdout }
+
+    // The limit is 7500 kPa.
+    next = run_command("sweep engine.json --rpm 3500 --kpa 140").stdout.lines()[28]
+    expect next.starts_with("25.5,") and next.contains(",7625,") and next.ends_with(",knock")
+  })
+}
+
 test "the list of cells names the limit that holds a best choice, even once it's smoothed"
     with scenarios {
   with_setup(Setup { ..boosted_setup, speeds_rpm: [2000.0, 4000.0], loads_kpa: [160.0] }, () => {

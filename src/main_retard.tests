@@ -2,7 +2,10 @@
 import server/scenarios { CommandResult, run_command }
 import ./controller { Controller, Degrees, Retard }
 import ./main { rough_warning, with_setup }
-import ./samples { Pick, boosted_setup, drawn_setup, example_at, rough_setup, unburned_setup }
+import ./samples {
+  Pick, boosted_setup, drawn_setup, example_at, example_setup, gap_setup, rough_setup,
+  unburned_setup,
+}
 import ./setup { Setup }
 
 // The line of standard error that counts the entries which fall short.
@@ -161,6 +164,21 @@ test "an entry that a retard leaves short is named, in every format" with scenar
       ran = run_command("build engine.json --retard 12 --format {format}")
       expect ran.exit_code == 0 and ran.stderr == stderr
     }
+  })
+}
+
+test "a retard passes over angles that knock, and each entry that goes further is named"
+    with scenarios {
+  stdout = "kPa/rpm,4000\n70,87\n100,81\n130,75\n"
+  stderr = """
+    sparkmap: 4000 rpm, 70 kPa: delayed by 21, not 3
+    sparkmap: 4000 rpm, 100 kPa: delayed by 21, not 3
+    sparkmap: 4000 rpm, 130 kPa: delayed by 21, not 3
+
+    """
+  with_setup(Setup { ..gap_setup(), smoothing: example_setup.smoothing }, () => {
+    expect run_command("build engine.json --retard 3 --format csv")
+      == CommandResult { exit_code: 0, stdout, stderr }
   })
 }
 

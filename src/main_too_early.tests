@@ -3,7 +3,7 @@ import server/scenarios { CommandResult, run_command }
 import ./controller { Controller }
 import ./limits { Limits }
 import ./main { with_setup }
-import ./samples { constant_delay, example_at, wide_setup }
+import ./samples { constant_delay, example_at, slow_burn_setup, wide_setup }
 import ./setup { Setup }
 
 test "a cell is marked if only a spark far past the torque peak is clear of knock" with scenarios {
@@ -79,13 +79,7 @@ test "a cell that's too hot at its torque peak is marked, though an earlier spar
 }
 
 test "a spark may pass the torque peak so that the burn ends in time" with scenarios {
-  var setup = Setup { ..wide_setup, speeds_rpm: [1000.0, 3000.0, 4000.0], loads_kpa: [40.0] }
-  setup.engine.cylinder.exhaust_opens_deg_atdc = 80.0
-  setup.engine.burn.duration_deg = 110.0
-  setup.engine.knock.watch_until_burned = 1.0
-  setup.controller = Controller { angle_step_deg: 3, min_advance_deg: -6, max_advance_deg: 90 }
-  setup.smoothing.max_speed_jump_deg = 360
-  with_setup(setup, () => {
+  with_setup(slow_burn_setup([1000.0, 3000.0, 4000.0]), () => {
     expect run_command("build engine.json --format csv")
       == CommandResult { exit_code: 0, stdout: "kPa/rpm,1000,3000,4000\n40,48,72,84\n" }
     expect run_command("build engine.json").stdout.contains("40  48 T  72 T  84 B\n")

@@ -126,6 +126,17 @@ pub fn rough_setup() -> Setup {
   setup
 }
 
+// The burn is slow and the exhaust valve opens soon, so at speed only early sparks burn in time.
+pub fn slow_burn_setup(take speeds_rpm: Axis<Positive>) -> Setup {
+  var setup = example_at(speeds_rpm, [40.0])
+  setup.engine.cylinder.exhaust_opens_deg_atdc = 80.0
+  setup.engine.burn.duration_deg = 110.0
+  setup.engine.knock.watch_until_burned = 1.0
+  setup.controller = Controller { angle_step_deg: 3, min_advance_deg: -6, max_advance_deg: 90 }
+  setup.smoothing.max_speed_jump_deg = 360
+  setup
+}
+
 // These limits are low enough to bind at loads that don't knock.
 pub fn fragile_setup() -> Setup {
   var setup = Setup { ..wide_setup, speeds_rpm: [2000.0, 6000.0], loads_kpa: [40.0, 90.0] }
