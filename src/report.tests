@@ -1,5 +1,6 @@
 import ./controller { Advance }
-import ./samples { full_load, sample_engine, small_setup }
+import ./samples { cell_with, entry_at, small_setup }
+import ./timing_map { Entry }
 
 expect angle_text(30, 10) == "30"
 expect angle_text(0, 1) == "0"
@@ -28,42 +29,26 @@ test "a printed angle reads back exactly" (near: Advance, step: AngleStep) {
 
 test "the limits' lines in the legend come after the late burn's" {
   limits: List<sweep.Limit> = [:range, :exhaust, :pressure, :late_burn, :knock, :torque_peak]
-  cells = limits.map(limit => Cell { point: full_load, limit, entry: none, later_faults: [] })
+  cells = limits.map(limit => Cell { ..cell_with(none), limit })
   expect legend([cells]).lines().map(line => line[..1]).join("") == "TKBPERn"
 }
 
 test "the retard's line in the legend comes after smoothing's" {
-  best = sweep.run_trial(sample_engine, full_load, 3)
-  final = sweep.run_trial(sample_engine, full_load, 0)
-  cells = [Advance(3), Advance(0)].map(smoothed => {
-    entry = timing_map.Entry { final, best, smoothed, is_rough: false, most_torque_nm: 50.0 }
-    Cell { point: full_load, limit: :range, entry, later_faults: [] }
-  })
-
-  expect legend([cells]) == "S  delayed by smoothing\nD  delayed by --retard\n"
+  retarded = cell_with(entry_at(best: 3, smoothed: 3, final: 0))
+  smoothed = cell_with(entry_at(best: 3, smoothed: 0, final: 0))
+  expect legend([[retarded, smoothed]]) == "S  delayed by smoothing\nD  delayed by --retard\n"
 }
 
 test "a delay is written in full, though it's longer than any advance" {
-  best = sweep.run_trial(sample_engine, full_load, 120)
-  final = sweep.run_trial(sample_engine, full_load, -120)
-  entry = timing_map.Entry { final, best, smoothed: 120, is_rough: false, most_torque_nm: 50.0 }
-  cell = Cell { point: full_load, limit: :range, entry, later_faults: [] }
+  cell = cell_with(entry_at(best: 120, smoothed: 120, final: -120))
   expect retard_notes(small_setup, [[cell]], 1) == ["2000 rpm, 100 kPa: delayed by 240, not 3"]
 }
 
 fn is_warned_of(torque_nm: F64, most_torque_nm: F64) -> Bool {
-  var trial = sweep.run_trial(sample_engine, full_load, 0)
-  trial.outcome.torque_nm = torque_nm
-  entry = timing_map.Entry {
-    final: trial,
-    best: trial,
-    smoothed: 0,
-    is_rough: false,
-    most_torque_nm,
-  }
-
-  warnings([[Cell { point: full_load, limit: :range, entry, later_faults: [] }]])
-    == ["2000 rpm, 100 kPa: too little torque"]
+  var entry = Entry { ..entry_at(best: 0, smoothed: 0, final: 0), most_torque_nm }
+  entry.final.outcome.torque_nm = torque_nm
+  entry.best = entry.final
+  warnings([[cell_with(entry)]]) == ["2000 rpm, 100 kPa: too little torque"]
 }
 
 test is_warned_of {
@@ -78,14 +63,6 @@ test is_warned_of {
 
 // No built table has such a cell, since the latest angle of all is never ahead of a neighbor's.
 test "a rough cell with no later candidate is held by the range" {
-  trial = sweep.run_trial(sample_engine, full_load, 0)
-  entry = timing_map.Entry {
-    final: trial,
-    best: trial,
-    smoothed: 0,
-    is_rough: true,
-    most_torque_nm: 50.0,
-  }
-
-  expect held_by(Cell { point: full_load, limit: :range, entry, later_faults: [] }) == "range"
+  entry = Entry { ..entry_at(best: 0, smoothed: 0, final: 0), is_rough: true }
+  expect held_by(cell_with(entry)) == "range"
 }

@@ -1,6 +1,6 @@
 // What the tests share: an ordinary half-liter gasoline cylinder, and every sample setup.
 import ./burn { Burn, Wiebe }
-import ./controller { Controller, Degrees }
+import ./controller { Advance, Controller, Degrees }
 import ./cylinder { Cylinder }
 import ./engine { Charge, Engine }
 import ./heat_loss { HeatLoss }
@@ -9,6 +9,8 @@ import ./limits { Limits }
 import ./quantities { Load, OperatingPoint, Positive }
 import ./setup { Axis, Setup }
 import ./smoothing { Smoothing }
+import ./sweep
+import ./timing_map { Cell, Entry }
 
 pub const sample_cylinder = Cylinder {
   bore_mm: 86.0,
@@ -190,6 +192,21 @@ pub fn drawn_setup(picks: [Pick; 5]) -> Setup {
 
 // This is the burn's reference point, where nothing is stretched.
 pub const full_load = OperatingPoint { speed_rpm: 2000.0, load_kpa: 100.0 }
+
+// An entry at full load, with its best choice and where smoothing and then a retard left it.
+pub fn entry_at(best: Advance, smoothed: Advance, final: Advance) -> Entry {
+  Entry {
+    final: sweep.run_trial(sample_engine, full_load, final),
+    best: sweep.run_trial(sample_engine, full_load, best),
+    smoothed,
+    is_rough: false,
+    most_torque_nm: 50.0,
+  }
+}
+
+pub fn cell_with(entry: Entry?) -> Cell {
+  Cell { point: full_load, limit: :range, entry, later_faults: [] }
+}
 
 // The tolerance is a share of the expected value.
 pub fn is_close(actual: F64, expected: F64, tolerance: F64 = 1e-9) -> Bool {

@@ -1,27 +1,36 @@
 import ./limits { Limits }
 import ./samples { boosted_file, boosted_setup, example_file, example_setup, number_spans }
 
-// What the user is told, if one piece of the example is replaced.
-fn refusal(piece: Str, replacement: Str) -> Text {
-  _ = parse(example_file.replace(piece, replacement)) catch e { return "{e}" }
+// What the user is told of this setup file.
+fn refusal(source: Str) -> Text {
+  _ = parse(source) catch e { return "{e}" }
   "accepted"
+}
+
+// The example, with one piece replaced.
+fn edited(piece: Str, replacement: Str) -> Text { example_file.replace(piece, replacement) }
+
+// The boosted example, with this in place of its limits.
+fn with_limits(part: Str) -> Text {
+  boosted_file.replace(`{ "max_peak_kpa": 7500, "max_exhaust_k": 1650 }`, part)
 }
 
 test "the example is read" { expect parse(example_file) == example_setup }
 
 test "a burn curve may be a list of points" {
   wiebe = `"wiebe": { "a": 5, "m": 2 }`
-  expect refusal(wiebe, `"points": [0, 0.4, 1]`) == "accepted"
-  expect refusal(wiebe, `"points": [0, 40, 100]`)
+  expect refusal(edited(wiebe, `"points": [0, 0.4, 1]`)) == "accepted"
+  expect refusal(edited(wiebe, `"points": [0, 40, 100]`))
     == `"engine.burn.curve.points": must go from 0 to 1, and never fall`
 }
 
 test "a number out of range is refused by name" {
-  expect refusal(`"bore_mm": 86`, `"bore_mm": 0`) == `"engine.cylinder.bore_mm": must be above 0`
-  expect refusal(`"gamma": 1.3`, `"gamma": 1`) == `"engine.charge.gamma": must be above 1`
-  expect refusal(`"margin": 0.1`, each(`"margin": -0.1`, `"margin": 10`))
+  expect refusal(edited(`"bore_mm": 86`, `"bore_mm": 0`))
+    == `"engine.cylinder.bore_mm": must be above 0`
+  expect refusal(edited(`"gamma": 1.3`, `"gamma": 1`)) == `"engine.charge.gamma": must be above 1`
+  expect refusal(edited(`"margin": 0.1`, each(`"margin": -0.1`, `"margin": 10`)))
     == `"engine.knock.margin": must be 0 or more, and below 1`
-  expect refusal("0.75", "0") == `"controller.angle_step_deg": must be 0.01 to 180`
+  expect refusal(edited("0.75", "0")) == `"controller.angle_step_deg": must be 0.01 to 180`
 }
 
 // Which of these values the example's field may take. Where two fields share a name, it's either.
@@ -61,59 +70,51 @@ test "each of the engine's constants has the range that its meaning allows" {
 
 test "a valve event has to lie within its stroke" {
   angle = each("135,", "130\n")
-  expect refusal(angle, "180{angle[3..]}") == "accepted"
-  expect refusal(angle, "181{angle[3..]}").ends_with("must be above 0 and at most 180")
+  expect refusal(edited(angle, "180{angle[3..]}")) == "accepted"
+  expect refusal(edited(angle, "181{angle[3..]}")).ends_with("must be above 0 and at most 180")
 }
 
 test "a step is never rounded" {
-  expect refusal("0.75", "0.087890625")
+  expect refusal(edited("0.75", "0.087890625"))
     == `"controller.angle_step_deg": must have at most 8 digits after the point`
 }
 
 test "a misspelled name is refused" {
-  expect refusal(`"margin"`, `"margins"`)
+  expect refusal(edited(`"margin"`, `"margins"`))
     == `"engine.knock": line 40: margins isn't allowed here. Did you mean margin?`
 }
 
 test "a missing comma is found by its line" {
-  expect refusal("86,", "86") == "the setup isn't valid JSON, at line 5, column 7"
+  expect refusal(edited("86,", "86")) == "the setup isn't valid JSON, at line 5, column 7"
 }
 
 test "an axis has to rise" {
-  expect refusal("[30, 50, 70, 90, 110, 130]", each("[]", "[30, 30]", "[50, 30]"))
+  expect refusal(edited("[30, 50, 70, 90, 110, 130]", each("[]", "[30, 30]", "[50, 30]")))
     == `"loads_kpa": must have at least one value, with each above the one before`
 }
 
 test "values that contradict each other are refused" {
-  expect refusal("145", "45").contains("rod_mm must be more than half of stroke_mm")
+  expect refusal(edited("145", "45")).contains("rod_mm must be more than half of stroke_mm")
   range = `-6, "max_advance_deg": 42`
-  expect refusal(range, each(`1, "max_advance_deg": 1.25`, `9, "max_advance_deg": 3`))
+  expect refusal(edited(range, each(`1, "max_advance_deg": 1.25`, `9, "max_advance_deg": 3`)))
     .contains("no multiple of angle_step_deg")
-  expect refusal(range, each(`-6, "max_advance_deg": 135`, `-130, "max_advance_deg": 42`))
+  expect refusal(edited(range, each(`-6, "max_advance_deg": 135`, `-130, "max_advance_deg": 42`)))
     .contains("the controller's range must lie between")
 }
 
 test "the boosted example is read" { expect parse(boosted_file) == boosted_setup }
 
-fn read_limits(part: Str) -> Limits {
-  given = `{ "max_peak_kpa": 7500, "max_exhaust_k": 1650 }`
-  parse(boosted_file.replace(given, part)).engine.limits
-}
-
 test "either limit may be left out, or both" {
-  expect read_limits(`{ "max_peak_kpa": 0.5 }`) == Limits { max_peak_kpa: 0.5 }
-  expect read_limits(`{ "max_exhaust_k": 0.5 }`) == Limits { max_exhaust_k: 0.5 }
-  expect read_limits(`{}`) == Limits { max_peak_kpa: none, max_exhaust_k: none }
-}
-
-fn limits_refusal(part: Str) -> Text {
-  _ = read_limits(part) catch e { return "{e}" }
-  "accepted"
+  expect parse(with_limits(`{ "max_peak_kpa": 0.5 }`)).engine.limits == Limits { max_peak_kpa: 0.5 }
+  expect parse(with_limits(`{ "max_exhaust_k": 0.5 }`)).engine.limits
+    == Limits { max_exhaust_k: 0.5 }
+  expect parse(with_limits(`{}`)).engine.limits
+    == Limits { max_peak_kpa: none, max_exhaust_k: none }
 }
 
 test "a limit of 0 or less is refused by name" {
   name = each("max_peak_kpa", "max_exhaust_k")
-  expect limits_refusal("\{ \"{name}\": {each("0", "-0.0", "-1")} }")
+  expect refusal(with_limits("\{ \"{name}\": {each("0", "-0.0", "-1")} }"))
     == "\"engine.limits.{name}\": must be above 0"
 }
 
@@ -126,6 +127,6 @@ test "a slip in the limits is refused by name, and never drops a limit" {
     (`{ "max_exhaust_k": 1650, "max_exhaust_k": 9000 }`, "max_exhaust_k"),
     ("null", "limits"),
   ] {
-    expect limits_refusal(part).contains(name)
+    expect refusal(with_limits(part)).contains(name)
   }
 }
