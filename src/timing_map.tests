@@ -9,49 +9,41 @@ import ./setup { parse }
 
 data Modeled { advance: Advance, torque_nm: F64, verdict: Str }
 
-// Judges the angles from -6 up, in steps of 3, by the independent model.
+// The multiples of the step that lie in the controller's range, from the latest.
+fn modeled_candidates(setup: Setup) -> List<Advance> {
+  controller = setup.controller
+  var angles = List<Advance>(), angle = Degrees(0)
+  while angle > controller.min_advance_deg { angle -= controller.angle_step_deg }
+  while angle <= controller.max_advance_deg {
+    if angle >= controller.min_advance_deg { angles.push(angle) }
+    angle += controller.angle_step_deg
+  }
+
+  angles
+}
+
+// Judges each candidate by the independent model.
 fn modeled_sweep(setup: Setup, point: OperatingPoint) -> List<Modeled> {
   limits = setup.engine.limits
   var judged = List<Modeled>()
-  for degrees in -6..=180 by 3 {
-    if Advance(degrees) > setup.controller.max_advance_deg { break }
-    outcome = modeled_outcome(setup.engine, point, F64(degrees))
+  for advance in modeled_candidates(setup) {
+    outcome = modeled_outcome(setup.engine, point, F64(advance))
     is_too_early = judged.any(later => {
       later.verdict is "knock" | "pressure" | "exhaust" and later.torque_nm >= outcome.torque_nm
     })
 
     rules: List<(Str, Bool)> = [
-      ("knock", outcome.knock_integral > 0.9),
+      ("knock", outcome.knock_integral > 1.0 - setup.engine.knock.margin),
       ("late_burn", not outcome.burns_in_time),
       ("pressure", outcome.peak_pressure_kpa > (limits.max_peak_kpa else F64.infinity())),
       ("exhaust", outcome.exhaust_k > (limits.max_exhaust_k else F64.infinity())),
       ("too_early", is_too_early),
     ]
     verdict = rules.first_where(rule => rule.1)?.0 else "acceptable"
-    judged.push(Modeled { advance: Advance(degrees), torque_nm: outcome.torque_nm, verdict })
+    judged.push(Modeled { advance, torque_nm: outcome.torque_nm, verdict })
   }
 
   judged
-}
-
-test "each cell's best choice, its mark and what holds it are what the independent model finds" {
-  var setup = each(small_setup, wide_setup, boosted_setup, fragile_setup())
-  setup.controller.angle_step_deg = 3
-  setup.controller.min_advance_deg = -6
-  for cells in build(setup) {
-    for cell in cells {
-      trials = modeled_sweep(setup, cell.point)
-      acceptable = trials.filter(trial => trial.verdict == "acceptable")
-      if cell.advance() is some(entry) { expect acceptable.any(trial => trial.advance == entry) }
-      expect cell.entry?.best.advance == acceptable.max_by(trial => trial.torque_nm)?.advance
-
-      if cell.entry is some(entry) and not entry.is_rough { continue }
-      later = trials.filter(trial => trial.advance < (cell.advance() else 180))
-      names: List<Str> = ["knock", "late_burn", "pressure", "exhaust"]
-      expect cell.later_faults.map(fault => fault.name)
-        == names.filter(name => later.any(trial => trial.verdict == name))
-    }
-  }
 }
 
 // Walks outward from the best choice, later side first, to the first angle that would be better.
@@ -72,10 +64,32 @@ fn modeled_limit(trials: [Modeled]) -> Str {
   if at == 0 or at == trials.size - 1 { "range" } else { "torque_peak" }
 }
 
+fn entries_of(setup: Setup, retard: Retard) -> Grid<Advance?> {
+  build(setup, retard).map(row => row.map(cell => cell.advance()))
+}
+
+test "each cell's best choice, its mark and what holds it are what the independent model finds" {
+  set_time_limit(120s)
+  setup = each(small_setup, wide_setup, boosted_setup, fragile_setup())
+  for cells in build(setup) {
+    for cell in cells {
+      trials = modeled_sweep(setup, cell.point)
+      acceptable = trials.filter(trial => trial.verdict == "acceptable")
+      if cell.advance() is some(entry) { expect acceptable.any(trial => trial.advance == entry) }
+      expect cell.entry?.best.advance == acceptable.max_by(trial => trial.torque_nm)?.advance
+
+      if cell.entry is some(entry) and not entry.is_rough { continue }
+      later = trials.filter(trial => trial.advance < (cell.advance() else 180))
+      names: List<Str> = ["knock", "late_burn", "pressure", "exhaust"]
+      expect cell.later_faults.map(fault => fault.name)
+        == names.filter(name => later.any(trial => trial.verdict == name))
+    }
+  }
+}
+
 test "each cell's limit is what the independent model finds in its way" {
-  var setup = each(small_setup, boosted_setup, fragile_setup(), rough_setup(), gap_setup())
-  setup.controller.angle_step_deg = 3
-  setup.controller.min_advance_deg = -6
+  set_time_limit(120s)
+  setup = each(small_setup, boosted_setup, fragile_setup(), rough_setup(), gap_setup())
   for cells in build(setup) {
     for cell in cells {
       expect cell.limit.name == modeled_limit(modeled_sweep(setup, cell.point))
@@ -139,10 +153,6 @@ test "an extreme constant is refused, overflows or gives finite numbers" {
   expect entries > 50
 }
 
-fn entries_of(setup: Setup, retard: Retard) -> Grid<Advance?> {
-  build(setup, retard).map(row => row.map(cell => cell.advance()))
-}
-
 test "a retard moves the smoothed entries by whole steps, and leaves a marked cell alone" {
   expect entries_of(small_setup, 4) == [[12, 21, 30], [6, 15, 24], [-6, 3, 12], [none, 0, 9]]
 }
@@ -179,9 +189,8 @@ test "a retard takes the angle asked for, even if a later one has more torque" {
 }
 
 test "under a retard, the independent model accepts each entry, and none later if it falls short" {
-  var setup = each(small_setup, boosted_setup, fragile_setup(), rough_setup(), gap_setup())
-  setup.controller.angle_step_deg = 3
-  setup.controller.min_advance_deg = -6
+  set_time_limit(120s)
+  setup = each(small_setup, boosted_setup, fragile_setup(), rough_setup(), gap_setup())
   plain = build(setup)
   sweeps = plain.map(cells => cells.map(cell => modeled_sweep(setup, cell.point)))
   for retard in [Retard(3), Retard(12), Retard(30)] {
