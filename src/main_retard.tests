@@ -211,8 +211,8 @@ test "standard error names exactly the entries that didn't move by the rounded r
 ) with scenarios {
   setup = drawn_setup(picks)
   step = setup.controller.angle_step_deg
-  var asked = Degrees(0)
-  while asked < retard { asked += step }
+  var shift = Degrees(0)
+  while shift < retard { shift += step }
   places = [1, 2, 0][picks[2]]
 
   with_setup(setup, () => {
@@ -221,9 +221,9 @@ test "standard error names exactly the entries that didn't move by the rounded r
     for at, cell in printed_rows("build engine.json --format cells --retard {retard}") {
       if cell[2] == "marked" { continue }
       moved = degrees_of(plain[at][4]) - degrees_of(cell[4])
-      if moved < asked { short += 1 }
-      if moved == asked { continue }
-      amounts = "{F64(moved).to_fixed(places)}, not {F64(asked).to_fixed(places)}"
+      if moved < shift { short += 1 }
+      if moved == shift { continue }
+      amounts = "{F64(moved).to_fixed(places)}, not {F64(shift).to_fixed(places)}"
       expected.push("sparkmap: {cell[0]} rpm, {cell[1]} kPa: delayed by {amounts}\n")
     }
 

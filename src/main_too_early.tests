@@ -16,7 +16,7 @@ test "a cell is marked if only a spark far past the torque peak is clear of knoc
   })
 }
 
-test "cells whose clear sparks are all too early put no limit on their neighbors" with scenarios {
+test "cells whose clear sparks are all too early delay no neighbor" with scenarios {
   var setup = Setup { ..wide_setup, loads_kpa: [100.0, 130.0, 160.0, 190.0] }
   setup.controller.max_advance_deg = 63.75
   stdout = """

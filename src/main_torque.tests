@@ -56,11 +56,11 @@ test "standard error names exactly the entries with at most a quarter of their c
     }
   }
 
-  is_ready = expected.is_empty() and cells.all(cell => cell.entry?.is_rough == false)
+  has_no_warning = expected.is_empty() and cells.all(cell => cell.entry?.is_rough == false)
   with_setup(setup, () => {
     ran = run_command("build engine.json --retard {retard}")
     warned = ran.stderr.lines().filter(line => line.contains("torque"))
     expect warned.map(line => Text(line)) == expected
-    expect ran.exit_code == if is_ready { 0 } else { 1 }
+    expect ran.exit_code == if has_no_warning { 0 } else { 1 }
   })
 }

@@ -11,7 +11,7 @@ import ./timing_map { Cell }
 // This stands in a marked cell. It isn't a blank, which a spreadsheet would take for 0.
 const mark = "none"
 
-// What limited a cell's final entry.
+// Why a cell's entry has no more torque. It's printed as a letter, or as `limit`.
 table Reason  | letter: Str | meaning: Str {
   torque_peak | "T"         | "at the torque peak"
   knock       | "K"         | "held by the knock margin"
@@ -28,20 +28,20 @@ spec fn is_true_letter(setup: Setup, cell: Cell, letter: u8?) -> Bool {
   if cell.advance() != cell.smoothed() { return letter == 'D' }
   if cell.gives_up_torque(setup) { return letter == 'S' }
   match letter {
-    some('T') => timing_map.is_limited_by(setup, cell.point, cell.advance(), :torque_peak)
-    some('K') => timing_map.is_limited_by(setup, cell.point, cell.advance(), :knock)
-    some('B') => timing_map.is_limited_by(setup, cell.point, cell.advance(), :late_burn)
-    some('P') => timing_map.is_limited_by(setup, cell.point, cell.advance(), :pressure)
-    some('E') => timing_map.is_limited_by(setup, cell.point, cell.advance(), :exhaust)
-    some('R') => timing_map.is_limited_by(setup, cell.point, cell.advance(), :range)
+    some('T') => timing_map.has_obstacle(setup, cell.point, cell.advance(), :torque_peak)
+    some('K') => timing_map.has_obstacle(setup, cell.point, cell.advance(), :knock)
+    some('B') => timing_map.has_obstacle(setup, cell.point, cell.advance(), :late_burn)
+    some('P') => timing_map.has_obstacle(setup, cell.point, cell.advance(), :pressure)
+    some('E') => timing_map.has_obstacle(setup, cell.point, cell.advance(), :exhaust)
+    some('R') => timing_map.has_obstacle(setup, cell.point, cell.advance(), :range)
     else => false
   }
 }
 
 fn reason_for(cell: Cell) -> Reason {
   if cell.entry is some(entry) and entry.retarded_by() > 0 { return :retard }
-  if cell.entry is some(entry) and entry.is_delayed() { return :smoothing }
-  match cell.limit {
+  if cell.entry is some(entry) and entry.is_later_than_best() { return :smoothing }
+  match cell.obstacle {
     :torque_peak => :torque_peak
     :knock => :knock
     :late_burn => :late_burn
@@ -163,7 +163,7 @@ fn cell_fields(setup: Setup, cell: Cell) -> List<Text> {
   var fields: List<Text> = ["{cell.point.speed_rpm}", "{cell.point.load_kpa}", status]
   fields.push(reason_for(cell).name)
   fields.append(cell.entry.map(entry => trial_fields(setup, entry.final)) else blanks)
-  fields.push(cell.limit.name)
+  fields.push(cell.obstacle.name)
   fields.append(cell.entry.map(entry => trial_fields(setup, entry.best)) else blanks)
   fields.push(held_by(cell))
   fields
@@ -268,27 +268,27 @@ fn weakness(cell: Cell) -> Text? {
 // Someone who counts on the retard has to hear where it fell short or went further, which neither a
 // letter nor the bare table shows.
 pub fn retard_notes(setup: Setup, cells: Grid<Cell>, retard: Retard) -> List<Text> {
-  spec asked = setup.controller.round_up(retard)
+  spec rounded_retard = setup.controller.round_up(retard)
   claim result.is_empty() == every row in cells {
-    every cell in row { cell.is_delayed_by(asked) }
+    every cell in row { cell.is_retarded_by(rounded_retard) }
   }
 
   claim every row in cells {
     every cell in row {
-      if missed_retard(setup, cell, asked) is some(line) { result.has(line) }
+      if missed_retard(setup, cell, rounded_retard) is some(line) { result.has(line) }
     }
   }
 
   // The first line has the count, if some entry falls short.
   spec is_any_short = any row in cells {
     any cell in row {
-      cell.entry is some(entry) and entry.final.advance > entry.smoothed - asked
+      cell.entry is some(entry) and entry.final.advance > entry.smoothed - rounded_retard
     }
   }
 
   claim every at, line in result {
     (at == 0 and is_any_short) or any row in cells {
-      any cell in row { missed_retard(setup, cell, asked) == line }
+      any cell in row { missed_retard(setup, cell, rounded_retard) == line }
     }
   }
 
@@ -300,7 +300,7 @@ pub fn retard_notes(setup: Setup, cells: Grid<Cell>, retard: Retard) -> List<Tex
 }
 
 fn missed_retard(setup: Setup, cell: Cell, shift: Shift) -> Text? {
-  claim (result is none) == cell.is_delayed_by(shift)
+  claim (result is none) == cell.is_retarded_by(shift)
 
   moved = try cell.entry?.retarded_by()
   if moved == shift { return none }

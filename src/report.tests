@@ -28,8 +28,8 @@ test "a printed angle reads back exactly" (near: Advance, step: AngleStep) {
 }
 
 test "the limits' lines in the legend come after the late burn's" {
-  limits: List<sweep.Limit> = [:range, :exhaust, :pressure, :late_burn, :knock, :torque_peak]
-  cells = limits.map(limit => Cell { ..cell_with(none), limit })
+  obstacles: List<sweep.Obstacle> = [:range, :exhaust, :pressure, :late_burn, :knock, :torque_peak]
+  cells = obstacles.map(obstacle => Cell { ..cell_with(none), obstacle })
   expect legend([cells]).lines().map(line => line[..1]).join("") == "TKBPERn"
 }
 

@@ -205,7 +205,7 @@ pub fn entry_at(best: Advance, smoothed: Advance, final: Advance) -> Entry {
 }
 
 pub fn cell_with(entry: Entry?) -> Cell {
-  Cell { point: full_load, limit: :range, entry, later_faults: [] }
+  Cell { point: full_load, obstacle: :range, entry, later_faults: [] }
 }
 
 // The tolerance is a share of the expected value.

@@ -59,7 +59,7 @@ fn Smoothing.allows(
     and is_within(advance, @max_load_jump_deg, entry_at(entries, row + 1, column))
 }
 
-// A marked cell holds no neighbor back, just as the table's edge doesn't.
+// A marked cell delays no neighbor, just as the table's edge doesn't.
 fn is_within(advance: Advance, jump: Jump, neighbor: Advance?) -> Bool {
   other = neighbor else return true
   advance <= other + jump

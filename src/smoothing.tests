@@ -8,7 +8,7 @@ test "one late cell delays the others, by each axis's own jump" {
   expect smoothing.apply(ladders) == [[8, 5, 2], [7, 6, 3]]
 }
 
-test "a marked cell stays empty, and holds nobody back" {
+test "a marked cell stays empty, and delays no neighbor" {
   expect by_two.apply([[up_to(20), [], up_to(2)]]) == [[20, none, 2]]
 }
 

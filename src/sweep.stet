@@ -8,8 +8,8 @@ pub type Verdict = acceptable | knock | late_burn | pressure | exhaust | too_ear
 
 pub data Trial { advance: Advance, outcome: Outcome, verdict: Verdict }
 
-// What kept a cell from having more torque.
-pub type Limit = torque_peak | range | knock | late_burn | pressure | exhaust
+// What stops a cell's best choice from gaining torque. It's printed as `best_limit`.
+pub type Obstacle = torque_peak | range | knock | late_burn | pressure | exhaust
 
 pub fn Trial.is_acceptable(self) -> Bool { @verdict == :acceptable }
 
@@ -199,7 +199,7 @@ fn Trial.distance_to(self, other: Trial) -> Degrees { (@advance - other.advance)
 
 // The trial at this position is the best choice's nearest rival, or the later of two that are as
 // near. If there's no rival, or no choice, it's the peak.
-pub spec fn sets_limit(trials: [Trial], best: Trial?, at: Int) -> Bool {
+pub spec fn is_deciding(trials: [Trial], best: Trial?, at: Int) -> Bool {
   chosen = best else return is_peak(trials, at)
   if not any trial in trials { trial.is_rival_of(chosen) } { return is_peak(trials, at) }
   trials[at].is_rival_of(chosen) and every other, trial in trials {
@@ -209,18 +209,18 @@ pub spec fn sets_limit(trials: [Trial], best: Trial?, at: Int) -> Bool {
   }
 }
 
-fn find_limiting(trials: [Trial], best: Trial?) -> Size {
+fn find_deciding(trials: [Trial], best: Trial?) -> Size {
   require not trials.is_empty()
-  claim result < trials.size and sets_limit(trials, best, result)
+  claim result < trials.size and is_deciding(trials, best, result)
 
   chosen = best else return find_peak(trials)
   rivals = List.filled_by(trials.size, at => at).filter(at => trials[at].is_rival_of(chosen))
   rivals.min_by(at => trials[at].distance_to(chosen)) else find_peak(trials)
 }
 
-// The trial at this position is what the limit says it is.
-pub spec fn stands_for(trials: [Trial], at: Int, limit: Limit) -> Bool {
-  match limit {
+// The trial at this position is what the obstacle says it is.
+pub spec fn stands_for(trials: [Trial], at: Int, obstacle: Obstacle) -> Bool {
+  match obstacle {
     :knock => trials[at].verdict == :knock
     :late_burn => trials[at].verdict == :late_burn
     :pressure => trials[at].verdict == :pressure
@@ -230,21 +230,20 @@ pub spec fn stands_for(trials: [Trial], at: Int, limit: Limit) -> Bool {
   }
 }
 
-pub spec fn is_limit_of(trials: [Trial], best: Trial?, limit: Limit) -> Bool {
+pub spec fn is_obstacle_of(trials: [Trial], best: Trial?, obstacle: Obstacle) -> Bool {
   opaque
   any at in 0..trials.size {
-    sets_limit(trials, best, at) and stands_for(trials, at, limit)
+    is_deciding(trials, best, at) and stands_for(trials, at, obstacle)
   }
 }
 
-// What stops the best choice from gaining torque. If there's no choice, it's what rules out the
-// trial with the most.
-pub fn limit(trials: [Trial], best: Trial?) -> Limit {
+// If there's no best choice, the obstacle is what rules out the trial with the most torque.
+pub fn obstacle(trials: [Trial], best: Trial?) -> Obstacle {
   require not trials.is_empty()
   proved require is_too_early_with_cause(trials)
-  claim is_limit_of(trials, best, result)
+  claim is_obstacle_of(trials, best, result)
 
-  at = find_limiting(trials, best)
+  at = find_deciding(trials, best)
 
   // A later spark would have had as much torque as the peak, so the panic below is never reached.
   prove trials[at].verdict != :too_early

@@ -17,16 +17,16 @@ fn trials_of(rows: [(u8, Verdict)]) -> List<Trial> {
   })
 }
 
-fn ranking_of(rows: [(u8, Verdict)]) -> (List<Advance>, Limit) {
+fn ranking_of(rows: [(u8, Verdict)]) -> (List<Advance>, Obstacle) {
   trials = rule_out_early(trials_of(rows))
-  (choices(trials).map(choice => choice.advance), limit(trials, choices(trials).last()))
+  (choices(trials).map(choice => choice.advance), obstacle(trials, choices(trials).last()))
 }
 
-test "knock beyond the torque peak isn't the limit" {
+test "knock beyond the torque peak isn't the obstacle" {
   expect ranking_of([(1, :acceptable), (3, :acceptable), (2, :knock)]) == ([0, 1], :torque_peak)
 }
 
-test "the limit is what rules out a better angle, or in a marked cell the torque peak" {
+test "the obstacle is what rules out a better angle, or in a marked cell the torque peak" {
   expect ranking_of([(1, :acceptable), (3, :knock), (2, :knock)]) == ([0], :knock)
   expect ranking_of([(3, :late_burn), (2, :acceptable), (1, :knock)]) == ([1], :late_burn)
   expect ranking_of([(1, :late_burn), (2, :knock)]) == ([], :knock)
@@ -34,22 +34,22 @@ test "the limit is what rules out a better angle, or in a marked cell the torque
   expect ranking_of([(1, :knock), (3, :exhaust), (2, :pressure)]) == ([], :exhaust)
 }
 
-fn limit_of(rows: [(u8, Verdict)]) -> Limit { ranking_of(rows).1 }
+fn obstacle_of(rows: [(u8, Verdict)]) -> Obstacle { ranking_of(rows).1 }
 
-test "the limit is the verdict of the nearest better angle, and not of the peak" {
-  expect limit_of([(1, :acceptable), (2, :pressure), (3, :knock)]) == :pressure
-  expect limit_of([(4, :late_burn), (1, :knock), (2, :acceptable), (3, :exhaust)]) == :exhaust
-  expect limit_of([(3, :late_burn), (2, :acceptable), (1, :pressure), (4, :knock)]) == :late_burn
+test "the obstacle is the verdict of the nearest better angle, and not of the peak" {
+  expect obstacle_of([(1, :acceptable), (2, :pressure), (3, :knock)]) == :pressure
+  expect obstacle_of([(4, :late_burn), (1, :knock), (2, :acceptable), (3, :exhaust)]) == :exhaust
+  expect obstacle_of([(3, :late_burn), (2, :acceptable), (1, :pressure), (4, :knock)]) == :late_burn
 }
 
-test "an angle that's no better doesn't set the limit, however near it is" {
-  expect limit_of([(1, :exhaust), (2, :acceptable), (1, :pressure), (3, :knock)]) == :knock
-  expect limit_of([(2, :acceptable), (2, :pressure), (3, :knock)]) == :knock
+test "an angle that's no better doesn't set the obstacle, however near it is" {
+  expect obstacle_of([(1, :exhaust), (2, :acceptable), (1, :pressure), (3, :knock)]) == :knock
+  expect obstacle_of([(2, :acceptable), (2, :pressure), (3, :knock)]) == :knock
 }
 
-test "of two better angles that are as near, the later sets the limit" {
+test "of two better angles that are as near, the later sets the obstacle" {
   torque = each(u8(2), u8(3), u8(5))
-  expect limit_of([(torque, :late_burn), (2, :acceptable), (4, :knock)]) == :late_burn
+  expect obstacle_of([(torque, :late_burn), (2, :acceptable), (4, :knock)]) == :late_burn
 }
 
 test "a peak at either end may lie outside the range" {
@@ -100,14 +100,14 @@ test "the least gain in torque counts, even below zero" {
   expect rule_out_early(trials)[1].is_acceptable()
 }
 
-test "sparks that are too early leave the limit to the torque peak" {
+test "sparks that are too early leave the obstacle to the torque peak" {
   expect ranking_of([(2, :knock), (2, :acceptable)]) == ([], :knock)
   expect ranking_of([(3, :late_burn), (2, :knock), (1, :acceptable)]) == ([], :late_burn)
   expect ranking_of([(1, :acceptable), (3, :acceptable), (2, :knock), (1, :acceptable)])
     == ([0, 1], :torque_peak)
 }
 
-test "of two peaks with the same torque, the later spark gives the limit" {
+test "of two peaks with the same torque, the later spark gives the obstacle" {
   expect ranking_of([(1, :acceptable), (2, :acceptable), (2, :knock)]) == ([0, 1], :torque_peak)
   expect ranking_of([(2, :late_burn), (2, :knock)]) == ([], :late_burn)
   expect ranking_of([(2, :late_burn), (2, :acceptable), (1, :acceptable)]) == ([1], :late_burn)

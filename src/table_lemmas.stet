@@ -43,7 +43,7 @@ proof fn smoothed_is_offered(
       is_rough =
         entry is some(advance) and setup.smoothing.is_too_far_ahead(entries, row, column, advance)
       is_rough == setup.smoothing.is_rough(entries, row, column)
-        and may_hold(setup, cells[row][column].point, entry, is_rough)
+        and may_smooth_to(setup, cells[row][column].point, entry, is_rough)
           == surveys[row][column].offers(entry, is_rough)
     }
   }
@@ -101,25 +101,25 @@ proof fn rival_is_true(setup: Setup, point: OperatingPoint, trials: [Trial], bes
   require sweep.is_in_order(trials) and is_whole_sweep(setup, point, trials)
   require any trial in trials { identical(trial, best) }
   require 0 <= at < trials.size and trials[at].is_rival_of(best)
-  require sweep.sets_limit(trials, best, at)
+  require sweep.is_deciding(trials, best, at)
   claim is_nearest_rival(setup, point, best.advance, trials[at].advance)
 }
 
-proof fn limit_is_true(
+proof fn obstacle_is_true(
   setup: Setup,
   point: OperatingPoint,
   trials: [Trial],
   best: Trial?,
-  limit: Limit,
+  obstacle: Obstacle,
 ) {
   require sweep.is_in_order(trials) and sweep.is_too_early_with_cause(trials)
   require is_whole_sweep(setup, point, trials) and is_best_of(trials, best)
-  require sweep.is_limit_of(trials, best, limit)
-  claim is_limited_by(setup, point, best?.advance, limit)
+  require sweep.is_obstacle_of(trials, best, obstacle)
+  claim has_obstacle(setup, point, best?.advance, obstacle)
 
   prove every at in 0..trials.size {
-    if sweep.sets_limit(trials, best, at) and sweep.stands_for(trials, at, limit) {
-      is_limited_by(setup, point, best?.advance, limit)
+    if sweep.is_deciding(trials, best, at) and sweep.stands_for(trials, at, obstacle) {
+      has_obstacle(setup, point, best?.advance, obstacle)
     }
   } by {
     prove trials[at].verdict != :too_early
@@ -151,7 +151,7 @@ proof fn faults_are_complete(
     if trial.is_acceptable() { latest is some(chosen) and chosen <= trial.advance }
   }
 
-  claim is_held_by(setup, point, latest, faults)
+  claim are_later_faults(setup, point, latest, faults)
 
   prove every verdict: Verdict {
     if verdict is not (:acceptable | :too_early)
@@ -174,7 +174,7 @@ proof fn entry_obeys_retard(
   row: Size,
   column: Size,
 ) {
-  require is_held_ladder(setup, point, smoothed, shift, ladder)
+  require is_retard_ladder(setup, point, smoothed, shift, ladder)
   require skips_nothing(setup, point, smoothed, shift, ladder)
   require row < entries.size and column < entries[row].size
   require if entries[row][column] is some(entry) { ladder.has(entry) } else { ladder.is_empty() }
@@ -196,9 +196,9 @@ proof fn ladder_is_shifted(
   ladder: Ladder,
 ) {
   require found.is_right(setup) and found.offers(smoothed, is_rough)
-  require is_held_ladder(setup, found.point, smoothed, shift, ladder)
+  require is_retard_ladder(setup, found.point, smoothed, shift, ladder)
   require skips_nothing(setup, found.point, smoothed, shift, ladder)
-  require not asks_for_gap(setup, found.point, smoothed, shift)
+  require not targets_gap(setup, found.point, smoothed, shift)
   claim smoothing.is_shifted(smoothed, shift, is_rough, ladder)
 }
 
@@ -210,7 +210,7 @@ proof fn no_retard_moves_nothing(setup: Setup, cells: Grid<Cell>) {
   }
 
   prove every row in 0..cells.size {
-    every cell in cells[row] { not asks_for_gap(setup, cell.point, cell.smoothed(), 0) }
+    every cell in cells[row] { not targets_gap(setup, cell.point, cell.smoothed(), 0) }
   }
 }
 
@@ -232,16 +232,18 @@ proof fn smoothing_is_unique(setup: Setup, first: Grid<Cell>, second: Grid<Cell>
   prove is_smoothed(setup, second, smoothed_of(first))
 }
 
-proof fn tables_agree(setup: Setup, plain: Grid<Cell>, held: Grid<Cell>) {
+proof fn tables_agree(setup: Setup, plain: Grid<Cell>, retarded: Grid<Cell>) {
   require has_right_cells(setup, plain) and delays_least(setup, plain)
-  require has_right_cells(setup, held) and delays_least(setup, held)
+  require has_right_cells(setup, retarded) and delays_least(setup, retarded)
   require overshoots_only_for_gap(setup, plain, 0)
   require every row, cells in plain {
-    every column, cell in cells { identical(held[row][column].entry?.best, cell.entry?.best) }
+    every column, cell in cells {
+      identical(retarded[row][column].entry?.best, cell.entry?.best)
+    }
   }
 
-  claim only_delays(plain, held)
+  claim only_delays(plain, retarded)
 
   no_retard_moves_nothing(setup, plain)
-  smoothing_is_unique(setup, plain, held)
+  smoothing_is_unique(setup, plain, retarded)
 }

@@ -1,67 +1,67 @@
-// Holds the smoothed table back, as far as the acceptable angles allow.
+// Delays the smoothed table by the retard, as far as the acceptable angles allow.
 part of timing_map
 
 // Moves each entry later by the retard. One that has to pass over angles that aren't acceptable can
 // leave its neighbors too far ahead, so the table is smoothed again.
-fn hold_back(
+fn apply_retard(
   setup: Setup,
   surveys: Grid<Survey>,
   smoothed: Grid<Advance?>,
   shift: Shift,
 ) -> Grid<Advance?> {
   proved require is_offered(setup, surveys, smoothed)
-  proved require every cells in surveys {
-    every cell in cells {
-      cell.is_right(setup) and cell.misses_nothing(setup) and cell.lists_acceptable(setup)
+  proved require every surveyed in surveys {
+    every found in surveyed {
+      found.is_right(setup) and found.misses_nothing(setup) and found.lists_acceptable(setup)
     }
   }
 
-  claim result.size == surveys.size and every row, cells in surveys {
-    result[row].size == cells.size and every column, cell in cells {
+  claim result.size == surveys.size and every row, surveyed in surveys {
+    result[row].size == surveyed.size and every column, found in surveyed {
       is_rough = setup.smoothing.is_rough(result, row, column)
-      may_move(setup, cell.point, smoothed[row][column], result[row][column], is_rough)
+      may_retard_to(setup, found.point, smoothed[row][column], result[row][column], is_rough)
     }
   }
 
-  claim every row, cells in surveys {
-    every column, cell in cells {
-      obeys_retard(setup, cell.point, smoothed[row][column], shift, result, row, column)
+  claim every row, surveyed in surveys {
+    every column, found in surveyed {
+      obeys_retard(setup, found.point, smoothed[row][column], shift, result, row, column)
     }
   }
 
-  claim (any row, cells in surveys {
-    any column, cell in cells {
-      asks_for_gap(setup, cell.point, smoothed[row][column], shift)
+  claim (any row, surveyed in surveys {
+    any column, found in surveyed {
+      targets_gap(setup, found.point, smoothed[row][column], shift)
     }
   })
-    or every row, cells in surveys {
-      every column in 0..cells.size {
+    or every row, surveyed in surveys {
+      every column in 0..surveyed.size {
         is_within_shift(smoothed[row][column], result[row][column], shift)
       }
     }
 
   ladders: Grid<Ladder> = List.filled_by(surveys.size, row => {
     List.filled_by(surveys[row].size, column => {
-      surveys[row][column].held_ladder(smoothed[row][column], shift)
+      surveys[row][column].retard_ladder(smoothed[row][column], shift)
     })
   })
 
-  prove ladders.size == surveys.size and every row, cells in surveys {
-    ladders[row].size == cells.size and every column, cell in cells {
-      is_held_ladder(setup, cell.point, smoothed[row][column], shift, ladders[row][column])
-        and skips_nothing(setup, cell.point, smoothed[row][column], shift, ladders[row][column])
+  prove ladders.size == surveys.size and every row, surveyed in surveys {
+    ladders[row].size == surveyed.size and every column, found in surveyed {
+      is_retard_ladder(setup, found.point, smoothed[row][column], shift, ladders[row][column])
+        and skips_nothing(setup, found.point, smoothed[row][column], shift, ladders[row][column])
     }
   }
 
   advances = setup.smoothing.apply(ladders)
-  prove every row, cells in surveys {
-    every column, cell in cells {
-      obeys_retard(setup, cell.point, smoothed[row][column], shift, advances, row, column)
+  prove every row, surveyed in surveys {
+    every column, found in surveyed {
+      obeys_retard(setup, found.point, smoothed[row][column], shift, advances, row, column)
     }
   } by {
     entry_obeys_retard(
       setup,
-      cell.point,
+      found.point,
       smoothed[row][column],
       shift,
       ladders[row][column],
@@ -71,21 +71,21 @@ fn hold_back(
     )
   }
 
-  spec has_gap = any row, cells in surveys {
-    any column, cell in cells {
-      asks_for_gap(setup, cell.point, smoothed[row][column], shift)
+  spec has_gap = any row, surveyed in surveys {
+    any column, found in surveyed {
+      targets_gap(setup, found.point, smoothed[row][column], shift)
     }
   }
 
   prove if not has_gap {
-    every row, cells in surveys {
-      every column in 0..cells.size {
+    every row, surveyed in surveys {
+      every column in 0..surveyed.size {
         is_within_shift(smoothed[row][column], advances[row][column], shift)
       }
     }
   } by {
-    prove every row, cells in surveys {
-      every column, cell in cells {
+    prove every row, surveyed in surveys {
+      every column, found in surveyed {
         smoothing.is_shifted(
           smoothed[row][column],
           shift,
@@ -96,7 +96,7 @@ fn hold_back(
     } by {
       ladder_is_shifted(
         setup,
-        cell,
+        found,
         smoothed[row][column],
         shift,
         setup.smoothing.is_rough(smoothed, row, column),
@@ -111,22 +111,22 @@ fn hold_back(
 }
 
 // A retard may move the entry there, and it's rough only for want of a later angle.
-spec fn may_move(
+spec fn may_retard_to(
   setup: Setup,
   point: OperatingPoint,
   smoothed: Advance?,
-  held: Advance?,
+  retarded: Advance?,
   is_rough: Bool,
 ) -> Bool {
   opaque
-  before = smoothed else return held is none
-  held is some(advance)
+  before = smoothed else return retarded is none
+  retarded is some(advance)
     and advance <= before
     and is_acceptable(setup, point, advance)
     and if is_rough { has_nothing_later(setup, point, advance) }
 }
 
-spec fn is_held_ladder(
+spec fn is_retard_ladder(
   setup: Setup,
   point: OperatingPoint,
   smoothed: Advance?,
@@ -144,7 +144,7 @@ spec fn is_held_ladder(
     }
 }
 
-// The ladder has the angle asked for if it's acceptable, and a step on the way to each better one
+// The ladder has the target if it's acceptable, and a step on the way to each better one
 // that's later than that.
 spec fn skips_nothing(
   setup: Setup,
@@ -155,25 +155,25 @@ spec fn skips_nothing(
 ) -> Bool {
   opaque
   before = smoothed else return true
-  asked = before - shift
+  target = before - shift
   (every advance: Advance {
-    if advance == asked and is_acceptable(setup, point, advance) { ladder.has(advance) }
+    if advance == target and is_acceptable(setup, point, advance) { ladder.has(advance) }
   })
     and every entry in ladder {
       every advance: Advance {
-        if entry < asked and advance < asked and improves_on(setup, point, advance, entry) {
+        if entry < target and advance < target and improves_on(setup, point, advance, entry) {
           any next in ladder { entry < next <= advance }
         }
       }
     }
 }
 
-// The choices that are later than the angle asked for, and then that angle if it's acceptable. With
+// The choices that are later than the target, and then that angle if it's acceptable. With
 // none of those, the cell can only take its latest choice.
-fn Survey.held_ladder(self, smoothed: Advance?, shift: Shift) -> Ladder {
+fn Survey.retard_ladder(self, smoothed: Advance?, shift: Shift) -> Ladder {
   claim every setup: Setup {
     if @is_right(setup) and @lists_acceptable(setup) and @offers(smoothed, false) {
-      is_held_ladder(setup, @point, smoothed, shift, result)
+      is_retard_ladder(setup, @point, smoothed, shift, result)
     }
   }
 
@@ -183,23 +183,23 @@ fn Survey.held_ladder(self, smoothed: Advance?, shift: Shift) -> Ladder {
     }
   }
 
-  asked = (smoothed else return []) - shift
-  later = @ladder().filter(advance => advance < asked)
+  target = (smoothed else return []) - shift
+  later = @ladder().filter(advance => advance < target)
   prove every choice in @choices {
-    if choice.advance < asked { later.has(choice.advance) }
+    if choice.advance < target { later.has(choice.advance) }
   }
 
-  if @acceptable.first_where(advance => advance == asked) is some(top) { return later + [top] }
+  if @acceptable.first_where(advance => advance == target) is some(top) { return later + [top] }
   if later.is_empty() and @choices.first() is some(latest) { return [latest.advance] }
   later
 }
 
 pub proof fn retard_only_delays(setup: Setup, retard: Retard) {
-  claim if build(setup, 0) returns plain and build(setup, retard) returns held {
-    only_delays(plain, held)
+  claim if build(setup, 0) returns plain and build(setup, retard) returns retarded {
+    only_delays(plain, retarded)
   }
 
-  if build(setup, 0) returns plain and build(setup, retard) returns held {
-    tables_agree(setup, plain, held)
+  if build(setup, 0) returns plain and build(setup, retard) returns retarded {
+    tables_agree(setup, plain, retarded)
   }
 }

@@ -34,7 +34,7 @@ pub spec fn has_no_weak_entry(setup: Setup, cells: Grid<Cell>) -> Bool {
 }
 
 // The retard moved the entry by just this much, or else there's no entry to move.
-pub spec fn Cell.is_delayed_by(self, shift: Shift) -> Bool {
+pub spec fn Cell.is_retarded_by(self, shift: Shift) -> Bool {
   if @entry is some(entry) { entry.final.advance == entry.smoothed - shift }
 }
 
@@ -143,13 +143,13 @@ spec fn is_nearest_rival(
   }
 }
 
-// The limit is what rules out the best choice's nearest rival, or the peak if there's no choice. A
-// choice that has no rival is the peak.
-pub spec fn is_limited_by(
+// The obstacle is what rules out the best choice's nearest rival, or the peak if there's no choice.
+// A choice that has no rival is the peak.
+pub spec fn has_obstacle(
   setup: Setup,
   point: OperatingPoint,
   chosen: Advance?,
-  limit: Limit,
+  obstacle: Obstacle,
 ) -> Bool {
   opaque
   any advance: Advance {
@@ -160,7 +160,7 @@ pub spec fn is_limited_by(
       } else {
         is_peak(setup, point, trial)
       })
-      and match limit {
+      and match obstacle {
         :knock => trial.verdict == :knock
         :late_burn => trial.verdict == :late_burn
         :pressure => trial.verdict == :pressure
@@ -177,11 +177,14 @@ spec fn keeps_limits(setup: Setup, trial: Trial) -> Bool {
     and (if limits.max_exhaust_k is some(max_k) { trial.outcome.exhaust_k <= max_k })
 }
 
-// All that's promised of one cell, whatever its neighbors hold.
+// All that's promised of one cell, whatever its neighbors are.
 pub spec fn Cell.is_right(self, setup: Setup) -> Bool {
   opaque
-  if not is_limited_by(setup, @point, @entry?.best.advance, @limit) { return false }
-  if not @is_ready() and not is_held_by(setup, @point, @advance(), @later_faults) { return false }
+  if not has_obstacle(setup, @point, @entry?.best.advance, @obstacle) { return false }
+  if not @is_ready() and not are_later_faults(setup, @point, @advance(), @later_faults) {
+    return false
+  }
+
   entry = @entry else return every advance: Advance { not is_acceptable(setup, @point, advance) }
   is_sound(setup, @point, entry.final)
     and entry.final.outcome.knock_integral <= 1.0 - setup.engine.knock.margin
@@ -195,7 +198,7 @@ pub spec fn Cell.is_right(self, setup: Setup) -> Bool {
       gains_from_advance(setup, @point, entry.final)
     })
     and gains_from_advance(setup, @point, entry.best)
-    and entry.is_delayed() == @gives_up_torque(setup)
+    and entry.is_later_than_best() == @gives_up_torque(setup)
     and entry.final.advance <= entry.smoothed <= entry.best.advance
     and if entry.is_rough { has_nothing_later(setup, @point, entry.final.advance) }
 }
@@ -289,8 +292,13 @@ spec fn is_worth_using(setup: Setup, point: OperatingPoint, advance: Advance) ->
   }
 }
 
-// A cell may hold this, if it's rough only for want of a later angle.
-spec fn may_hold(setup: Setup, point: OperatingPoint, entry: Advance?, is_rough: Bool) -> Bool {
+// Smoothing may give a cell this entry, if it's rough only for want of a later angle.
+spec fn may_smooth_to(
+  setup: Setup,
+  point: OperatingPoint,
+  entry: Advance?,
+  is_rough: Bool,
+) -> Bool {
   opaque
   advance = entry else return every advance: Advance { not is_acceptable(setup, point, advance) }
   is_worth_using(setup, point, advance) and if is_rough { has_nothing_later(setup, point, advance) }
@@ -303,7 +311,7 @@ spec fn is_smoothed(setup: Setup, cells: Grid<Cell>, entries: Grid<Advance?>) ->
       entry = entries[row][column]
       is_rough =
         entry is some(advance) and setup.smoothing.is_too_far_ahead(entries, row, column, advance)
-      may_hold(setup, cell.point, entry, is_rough)
+      may_smooth_to(setup, cell.point, entry, is_rough)
     }
   }
 }
@@ -340,18 +348,18 @@ spec fn obeys_retard(
   before = smoothed else return true
   entry = entries.get(row)?.get(column) else return false
   final = entry else return false
-  asked = before - shift
-  if final > asked { return has_nothing_later(setup, point, final) }
-  final == asked or every advance: Advance {
-    is_nearer = advance == asked and is_acceptable(setup, point, advance)
-    is_better = advance < asked and improves_on(setup, point, advance, final)
+  target = before - shift
+  if final > target { return has_nothing_later(setup, point, final) }
+  final == target or every advance: Advance {
+    is_nearer = advance == target and is_acceptable(setup, point, advance)
+    is_better = advance < target and improves_on(setup, point, advance, final)
     if is_nearer or is_better {
       setup.smoothing.is_too_far_ahead(entries, row, column, advance)
     }
   }
 }
 
-spec fn is_retarded(setup: Setup, cells: Grid<Cell>, shift: Shift) -> Bool {
+spec fn all_obey_retard(setup: Setup, cells: Grid<Cell>, shift: Shift) -> Bool {
   every row in 0..cells.size {
     every column, cell in cells[row] {
       obeys_retard(setup, cell.point, cell.smoothed(), shift, advances_of(cells), row, column)
@@ -359,27 +367,22 @@ spec fn is_retarded(setup: Setup, cells: Grid<Cell>, shift: Shift) -> Bool {
   }
 }
 
-// The angle asked for isn't acceptable, though a later one is.
-spec fn asks_for_gap(
-  setup: Setup,
-  point: OperatingPoint,
-  smoothed: Advance?,
-  shift: Shift,
-) -> Bool {
+// The target isn't acceptable, though a later one is.
+spec fn targets_gap(setup: Setup, point: OperatingPoint, smoothed: Advance?, shift: Shift) -> Bool {
   opaque
   before = smoothed else return false
   (any later: Advance {
     later < before - shift and is_acceptable(setup, point, later)
   })
-    and every asked: Advance {
-      if asked == before - shift { not is_acceptable(setup, point, asked) }
+    and every target: Advance {
+      if target == before - shift { not is_acceptable(setup, point, target) }
     }
 }
 
 // Neighbors could excuse each other for going further, so some cell has to have started it.
 spec fn overshoots_only_for_gap(setup: Setup, cells: Grid<Cell>, shift: Shift) -> Bool {
   (any row in 0..cells.size {
-    any cell in cells[row] { asks_for_gap(setup, cell.point, cell.smoothed(), shift) }
+    any cell in cells[row] { targets_gap(setup, cell.point, cell.smoothed(), shift) }
   })
     or every row in 0..cells.size {
       every cell in cells[row] { is_within_shift(cell.smoothed(), cell.advance(), shift) }
@@ -423,7 +426,7 @@ spec fn has_later_verdict(
 
 // The list has the faults of the later candidates and no others, and is only empty if there's no
 // such candidate.
-spec fn is_held_by(
+spec fn are_later_faults(
   setup: Setup,
   point: OperatingPoint,
   entry: Advance?,
@@ -438,11 +441,11 @@ spec fn is_held_by(
 
 // Each cell has the best choice and the smoothed angle that it has in the plain table, and its
 // entry is no earlier.
-spec fn only_delays(plain: Grid<Cell>, held: Grid<Cell>) -> Bool {
+spec fn only_delays(plain: Grid<Cell>, retarded: Grid<Cell>) -> Bool {
   opaque
-  held.size == plain.size and every row, cells in plain {
-    held[row].size == cells.size and every column, cell in cells {
-      other = held[row][column]
+  retarded.size == plain.size and every row, cells in plain {
+    retarded[row].size == cells.size and every column, cell in cells {
+      other = retarded[row][column]
       identical(other.entry?.best, cell.entry?.best)
         and other.smoothed() == cell.advance()
         and if other.entry is some(entry) { entry.final.advance <= entry.smoothed }

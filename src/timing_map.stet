@@ -1,4 +1,4 @@
-// Builds the ignition table: sweeps every cell, smooths the best choices, holds them back by any
+// Builds the ignition table: sweeps every cell, smooths the best choices, delays them by any
 // retard, and simulates each final entry again.
 part table_retard, table_rules, table_lemmas
 
@@ -7,12 +7,12 @@ import ./controller { Advance, Degrees, Retard, Shift }
 import ./quantities { Finite, Load, OperatingPoint }
 import ./setup { Setup }
 import ./smoothing { Grid, Jump, Ladder }
-import ./sweep { Limit, Trial, Verdict }
+import ./sweep { Obstacle, Trial, Verdict }
 
 pub data Cell {
   point: OperatingPoint,
-  limit: Limit,   // What limited the best choice, before any smoothing.
-  entry: Entry?,  // A marked cell has none.
+  obstacle: Obstacle,  // What stops the best choice from gaining torque.
+  entry: Entry?,       // A marked cell has none.
   // What rules out the sparks that are later than every acceptable one.
   later_faults: List<Verdict>,
 }
@@ -33,7 +33,7 @@ pub fn Cell.is_rough(self) -> Bool { @entry is some(entry) and entry.is_rough }
 
 pub fn Cell.is_weak(self) -> Bool { @entry is some(entry) and entry.is_weak() }
 
-pub fn Entry.is_delayed(self) -> Bool { @final.advance < @best.advance }
+pub fn Entry.is_later_than_best(self) -> Bool { @final.advance < @best.advance }
 
 pub fn Entry.retarded_by(self) -> Degrees { @smoothed - @final.advance }
 
@@ -49,14 +49,14 @@ pub fn build(setup: Setup, retard: Retard = 0) -> Grid<Cell> {
   claim if succeeds { delays_least(setup, result) }
   claim if succeeds {
     shift = setup.controller.round_up(retard)
-    is_retarded(setup, result, shift) and overshoots_only_for_gap(setup, result, shift)
+    all_obey_retard(setup, result, shift) and overshoots_only_for_gap(setup, result, shift)
   }
 
   claim if succeeds { has_best_choices(survey_all(setup), result) }
 
   surveys = survey_all(setup)
   smoothed = smooth(setup, surveys)
-  advances = hold_back(setup, surveys, smoothed, setup.controller.round_up(retard))
+  advances = apply_retard(setup, surveys, smoothed, setup.controller.round_up(retard))
   cells = List.filled_by(surveys.size, row => {
     finish_row(setup, surveys[row], smoothed[row], advances, row)
   })
@@ -93,20 +93,20 @@ fn survey_all(setup: Setup) -> Grid<Survey> {
   claim succeeds == every load_kpa in setup.loads_kpa { can_simulate_row(setup, load_kpa) }
   claim if succeeds {
     result.size == setup.loads_kpa.size
-      and every row, cells in result { is_surveyed(setup, setup.loads_kpa[row], cells) }
+      and every row, surveyed in result { is_surveyed(setup, setup.loads_kpa[row], surveyed) }
   }
 
   parallel.map(setup.loads_kpa, load_kpa => survey_row(setup, load_kpa))
 }
 
-spec fn is_surveyed(setup: Setup, load_kpa: F64, cells: [Survey]) -> Bool {
-  cells.size == setup.speeds_rpm.size and every column, cell in cells {
-    cell.point.load_kpa == load_kpa
-      and cell.point.speed_rpm == setup.speeds_rpm[column]
-      and cell.is_right(setup)
-      and cell.misses_nothing(setup)
-      and cell.offers_what_it_may(setup)
-      and cell.lists_acceptable(setup)
+spec fn is_surveyed(setup: Setup, load_kpa: F64, surveyed: [Survey]) -> Bool {
+  surveyed.size == setup.speeds_rpm.size and every column, found in surveyed {
+    found.point.load_kpa == load_kpa
+      and found.point.speed_rpm == setup.speeds_rpm[column]
+      and found.is_right(setup)
+      and found.misses_nothing(setup)
+      and found.offers_what_it_may(setup)
+      and found.lists_acceptable(setup)
   }
 }
 
@@ -125,23 +125,23 @@ fn survey_row(setup: Setup, load_kpa: Load) -> List<Survey> {
 }
 
 spec fn is_offered(setup: Setup, surveys: Grid<Survey>, entries: Grid<Advance?>) -> Bool {
-  entries.size == surveys.size and every row, cells in surveys {
-    entries[row].size == cells.size and every column, cell in cells {
-      cell.offers(entries[row][column], setup.smoothing.is_rough(entries, row, column))
+  entries.size == surveys.size and every row, surveyed in surveys {
+    entries[row].size == surveyed.size and every column, found in surveyed {
+      found.offers(entries[row][column], setup.smoothing.is_rough(entries, row, column))
     }
   }
 }
 
 fn smooth(setup: Setup, surveys: Grid<Survey>) -> Grid<Advance?> {
-  proved require every cells in surveys {
-    every cell in cells { cell.misses_nothing(setup) }
+  proved require every surveyed in surveys {
+    every found in surveyed { found.misses_nothing(setup) }
   }
 
   claim is_offered(setup, surveys, result)
-  claim every row, cells in surveys {
-    every column, cell in cells {
+  claim every row, surveyed in surveys {
+    every column, found in surveyed {
       every advance: Advance {
-        if improves_on(setup, cell.point, advance, result[row][column]) {
+        if improves_on(setup, found.point, advance, result[row][column]) {
           setup.smoothing.is_too_far_ahead(result, row, column, advance)
         }
       }
@@ -152,7 +152,7 @@ fn smooth(setup: Setup, surveys: Grid<Survey>) -> Grid<Advance?> {
     if is_offered(setup, surveys, other) { smoothing.is_no_earlier(other, result) }
   }
 
-  ladders: Grid<Ladder> = surveys.map(row => row.map(cell => cell.ladder()))
+  ladders: Grid<Ladder> = surveys.map(row => row.map(found => found.ladder()))
   prove every other: Grid<Advance?> {
     if is_offered(setup, surveys, other) { smoothing.is_picked_from(other, ladders) }
   }
@@ -163,10 +163,10 @@ fn smooth(setup: Setup, surveys: Grid<Survey>) -> Grid<Advance?> {
 
   advances = setup.smoothing.apply(ladders)
   prove is_offered(setup, surveys, advances)
-  prove every row, cells in surveys {
-    every column, cell in cells {
+  prove every row, surveyed in surveys {
+    every column, found in surveyed {
       every advance: Advance {
-        if improves_on(setup, cell.point, advance, advances[row][column]) {
+        if improves_on(setup, found.point, advance, advances[row][column]) {
           advances[row][column] is some(entry)
             and any next in ladders[row][column] { entry < next <= advance }
         }
@@ -185,12 +185,12 @@ fn finish_row(
   row: Size,
 ) -> List<Cell> {
   proved require row < advances.size and advances[row].size == surveys.size
-  proved require smoothed.size == surveys.size and every column, cell in surveys {
+  proved require smoothed.size == surveys.size and every column, found in surveys {
     is_rough = setup.smoothing.is_rough(advances, row, column)
-    cell.is_right(setup)
-      and cell.misses_nothing(setup)
-      and cell.offers(smoothed[column], false)
-      and may_move(setup, cell.point, smoothed[column], advances[row][column], is_rough)
+    found.is_right(setup)
+      and found.misses_nothing(setup)
+      and found.offers(smoothed[column], false)
+      and may_retard_to(setup, found.point, smoothed[column], advances[row][column], is_rough)
   }
 
   claim succeeds
@@ -214,7 +214,7 @@ fn finish_row(
 // What one cell's sweep found.
 type Survey {
   point: OperatingPoint,
-  limit: Limit,
+  obstacle: Obstacle,
   choices: List<Trial>,
   acceptable: List<Advance>,  // A retard may ask for one of these that isn't among the choices.
   later_faults: List<Verdict>,
@@ -223,8 +223,8 @@ type Survey {
 
 spec fn Survey.is_right(self, setup: Setup) -> Bool {
   opaque
-  if not is_limited_by(setup, @point, @choices.last()?.advance, @limit) { return false }
-  if not is_held_by(setup, @point, @choices.first()?.advance, @later_faults) { return false }
+  if not has_obstacle(setup, @point, @choices.last()?.advance, @obstacle) { return false }
+  if not are_later_faults(setup, @point, @choices.first()?.advance, @later_faults) { return false }
   if not is_most_torque(setup, @point, @most_torque_nm) { return false }
   best = @choices.last()
     else return every advance: Advance { not is_acceptable(setup, @point, advance) }
@@ -258,7 +258,7 @@ spec fn Survey.offers_what_it_may(self, setup: Setup) -> Bool {
   opaque
   every entry: Advance? {
     every is_rough: Bool {
-      @offers(entry, is_rough) == may_hold(setup, @point, entry, is_rough)
+      @offers(entry, is_rough) == may_smooth_to(setup, @point, entry, is_rough)
     }
   }
 }
@@ -290,14 +290,14 @@ fn survey(setup: Setup, point: OperatingPoint) -> Survey {
   }
 
   prove if choices.last() is some(best) { has_most_torque(setup, point, best) }
-  limit = sweep.limit(trials, choices.last())
-  proof limit_is_true(setup, point, trials, choices.last(), limit)
+  obstacle = sweep.obstacle(trials, choices.last())
+  proof obstacle_is_true(setup, point, trials, choices.last(), obstacle)
   later_faults = sweep.later_faults(trials)
   proof faults_are_complete(setup, point, trials, choices.first()?.advance, later_faults)
   acceptable = sweep.acceptable_angles(trials)
   most_torque_nm = trials[sweep.find_peak(trials)].torque_nm()
   proof most_torque_is_true(setup, point, trials, sweep.find_peak(trials))
-  found = Survey { point, limit, choices, acceptable, later_faults, most_torque_nm }
+  found = Survey { point, obstacle, choices, acceptable, later_faults, most_torque_nm }
   prove found.is_right(setup)
   proof offers_are_complete(setup, found)
   found
@@ -352,22 +352,33 @@ fn run_sweep(setup: Setup, point: OperatingPoint) -> List<Trial> {
 
 fn Survey.ladder(self) -> Ladder { @choices.map(choice => choice.advance) }
 
-fn Survey.finish(self, setup: Setup, smoothed: Advance?, held: Advance?, is_rough: Bool) -> Cell {
+fn Survey.finish(
+  self,
+  setup: Setup,
+  smoothed: Advance?,
+  retarded: Advance?,
+  is_rough: Bool,
+) -> Cell {
   proved require @is_right(setup) and @misses_nothing(setup) and @offers(smoothed, false)
-  proved require may_move(setup, @point, smoothed, held, is_rough)
+  proved require may_retard_to(setup, @point, smoothed, retarded, is_rough)
   claim succeeds
-  claim if held is some(entry) { sweep.run_trial(advance: entry) returned _ }
+  claim if retarded is some(entry) { sweep.run_trial(advance: entry) returned _ }
   claim if succeeds { identical(result.point, @point) and result.is_right(setup) }
   claim if succeeds {
     result.smoothed() == smoothed and identical(result.entry?.best, @choices.last())
   }
 
   claim if succeeds {
-    result.advance() == held and result.is_rough() == (is_rough and held is not none)
+    result.advance() == retarded and result.is_rough() == (is_rough and retarded is not none)
   }
 
-  (some(before), some(advance)) = (smoothed, held)
-    else return Cell { point: @point, limit: @limit, entry: none, later_faults: @later_faults }
+  (some(before), some(advance)) = (smoothed, retarded) else return Cell {
+    point: @point,
+    obstacle: @obstacle,
+    entry: none,
+    later_faults: @later_faults,
+  }
+
   final = sweep.run_trial(setup.engine, @point, advance)
 
   // The promise doesn't rest on the test below, which is a last defense.
@@ -384,5 +395,5 @@ fn Survey.finish(self, setup: Setup, smoothed: Advance?, held: Advance?, is_roug
 
   entry = Entry { final, best, smoothed: before, is_rough, most_torque_nm: @most_torque_nm }
   proof weakness_is_true(setup, @point, entry)
-  Cell { point: @point, limit: @limit, entry, later_faults: @later_faults }
+  Cell { point: @point, obstacle: @obstacle, entry, later_faults: @later_faults }
 }

@@ -47,7 +47,7 @@ fn modeled_sweep(setup: Setup, point: OperatingPoint) -> List<Modeled> {
 }
 
 // Walks outward from the best choice, later side first, to the first angle that would be better.
-fn modeled_limit(trials: [Modeled]) -> Str {
+fn modeled_obstacle(trials: [Modeled]) -> Str {
   best = trials.filter(trial => trial.verdict == "acceptable").max_by(trial => trial.torque_nm)
     else return trials.max_by(trial => trial.torque_nm)?.verdict else panic("there is a trial")
   at = trials.find(best) else panic("it's one of them")
@@ -68,7 +68,7 @@ fn entries_of(setup: Setup, retard: Retard) -> Grid<Advance?> {
   build(setup, retard).map(row => row.map(cell => cell.advance()))
 }
 
-test "each cell's best choice, its mark and what holds it are what the independent model finds" {
+test "each cell's best choice, its mark and its later faults are what the independent model finds" {
   set_time_limit(120s)
   setup = each(small_setup, wide_setup, boosted_setup, fragile_setup())
   for cells in build(setup) {
@@ -87,12 +87,12 @@ test "each cell's best choice, its mark and what holds it are what the independe
   }
 }
 
-test "each cell's limit is what the independent model finds in its way" {
+test "each cell's obstacle is what the independent model finds in its way" {
   set_time_limit(120s)
   setup = each(small_setup, boosted_setup, fragile_setup(), rough_setup(), gap_setup())
   for cells in build(setup) {
     for cell in cells {
-      expect cell.limit.name == modeled_limit(modeled_sweep(setup, cell.point))
+      expect cell.obstacle.name == modeled_obstacle(modeled_sweep(setup, cell.point))
     }
   }
 }
@@ -122,8 +122,8 @@ test "a small table is smoothed around its marked cell" {
     == [[18, 36, 39], [15, 27, 36], [0, 21, 33], [none, 6, 21]]
   expect cells.map(row => row.map(cell => cell.advance()))
     == [[18, 27, 36], [12, 21, 30], [0, 9, 18], [none, 6, 15]]
-  expect cells[0].map(cell => cell.limit) == [:torque_peak, :torque_peak, :range]
-  expect cells[3].map(cell => cell.limit) == [:knock, :knock, :knock]
+  expect cells[0].map(cell => cell.obstacle) == [:torque_peak, :torque_peak, :range]
+  expect cells[3].map(cell => cell.obstacle) == [:knock, :knock, :knock]
   expect cells.all(row => row.all(cell => not cell.is_rough()))
 }
 
@@ -177,7 +177,7 @@ test "a retard passes over angles that knock, and takes the neighbors with it" {
   expect entries_of(gap_setup(), 21) == [[90], [81], [75]]
 }
 
-test "a retard takes the angle asked for, even if a later one has more torque" {
+test "a retard takes its target, even if a later one has more torque" {
   cell = build(dip_setup(), 18)[0][0]
   entry = cell.entry else panic("the cell isn't marked")
   expect entry.smoothed == 81 and entry.final.advance == 63
@@ -197,7 +197,7 @@ test "under a retard, the independent model accepts each entry, and none later i
     for row, cells in build(setup, retard) {
       for column, cell in cells {
         before = plain[row][column]
-        expect cell.entry?.best == before.entry?.best and cell.limit == before.limit
+        expect cell.entry?.best == before.entry?.best and cell.obstacle == before.obstacle
         (some(entry), some(smoothed)) = (cell.advance(), before.advance()) else continue
         acceptable = sweeps[row][column].filter(trial => trial.verdict == "acceptable")
         expect acceptable.any(trial => trial.advance == entry) and entry <= smoothed
