@@ -3,24 +3,41 @@ import csv
 import unicode
 import ./controller { AngleStep, Degrees, Retard, Shift }
 import ./cycle { State }
+import ./fault { Fault }
 import ./setup { Setup }
 import ./smoothing { Grid }
-import ./sweep { Trial }
+import ./sweep { Obstacle, Trial }
 import ./timing_map { Cell }
 
 // This stands in a marked cell. It isn't a blank, which a spreadsheet would take for 0.
 const mark = "none"
 
-// Why a cell's entry has no more torque. It's printed as a letter, or as `limit`.
-table Reason  | letter: Str | meaning: Str {
-  torque_peak | "T"         | "at the torque peak"
-  knock       | "K"         | "held by the knock margin"
-  late_burn   | "B"         | "held by a burn that ends too late"
-  pressure    | "P"         | "held by the pressure limit"
-  exhaust     | "E"         | "held by the exhaust limit"
-  range       | "R"         | "at the end of the controller's range"
-  smoothing   | "S"         | "delayed by smoothing"
-  retard      | "D"         | "delayed by --retard"
+// Why a cell's entry has no more torque. It's printed as a letter, or by its name as `limit`.
+type Reason = obstacle(Obstacle) | smoothing | retard
+
+// In the order of the legend.
+const reasons: List<Reason> = [Reason.obstacle(:torque_peak)]
+  + Fault.all.map(fault => Reason.obstacle(:fault(fault)))
+  + [Reason.obstacle(:range), Reason.smoothing, Reason.retard]
+
+fn Reason.name(self) -> Str {
+  match self {
+    :obstacle(obstacle) => obstacle.name()
+    :smoothing => "smoothing"
+    :retard => "retard"
+  }
+}
+
+data Sign { letter: Str, meaning: Str }
+
+fn Reason.sign(self) -> Sign {
+  match self {
+    :obstacle(:torque_peak) => Sign { letter: "T", meaning: "at the torque peak" }
+    :obstacle(:fault(fault)) => Sign { letter: fault.letter, meaning: fault.meaning }
+    :obstacle(:range) => Sign { letter: "R", meaning: "at the end of the controller's range" }
+    :smoothing => Sign { letter: "S", meaning: "delayed by smoothing" }
+    :retard => Sign { letter: "D", meaning: "delayed by --retard" }
+  }
 }
 
 // What each letter tells the reader about the cell's final entry.
@@ -29,26 +46,34 @@ spec fn is_true_letter(setup: Setup, cell: Cell, letter: u8?) -> Bool {
   if cell.gives_up_torque(setup) { return letter == 'S' }
   match letter {
     some('T') => timing_map.has_obstacle(setup, cell.point, cell.advance(), :torque_peak)
-    some('K') => timing_map.has_obstacle(setup, cell.point, cell.advance(), :knock)
-    some('B') => timing_map.has_obstacle(setup, cell.point, cell.advance(), :late_burn)
-    some('P') => timing_map.has_obstacle(setup, cell.point, cell.advance(), :pressure)
-    some('E') => timing_map.has_obstacle(setup, cell.point, cell.advance(), :exhaust)
+    some('K') => timing_map.has_obstacle(setup, cell.point, cell.advance(), :fault(:knock))
+    some('B') => timing_map.has_obstacle(setup, cell.point, cell.advance(), :fault(:late_burn))
+    some('P') => timing_map.has_obstacle(setup, cell.point, cell.advance(), :fault(:pressure))
+    some('E') => timing_map.has_obstacle(setup, cell.point, cell.advance(), :fault(:exhaust))
     some('R') => timing_map.has_obstacle(setup, cell.point, cell.advance(), :range)
     else => false
+  }
+}
+
+// Each name in the column `limit` tells the reader what this letter does.
+spec fn letter_named(name: Str) -> u8? {
+  match name {
+    "torque_peak" => 'T'
+    "knock" => 'K'
+    "late_burn" => 'B'
+    "pressure" => 'P'
+    "exhaust" => 'E'
+    "range" => 'R'
+    "smoothing" => 'S'
+    "retard" => 'D'
+    else => none
   }
 }
 
 fn reason_for(cell: Cell) -> Reason {
   if cell.entry is some(entry) and entry.retarded_by() > 0 { return :retard }
   if cell.entry is some(entry) and entry.is_later_than_best() { return :smoothing }
-  match cell.obstacle {
-    :torque_peak => :torque_peak
-    :knock => :knock
-    :late_burn => :late_burn
-    :pressure => :pressure
-    :exhaust => :exhaust
-    :range => :range
-  }
+  :obstacle(cell.obstacle)
 }
 
 // Prints as many places as the step has, which is exact for any multiple of it.
@@ -89,7 +114,7 @@ fn cell_text(setup: Setup, cell: Cell) -> Text {
   claim if cell.is_right(setup) { has_true_signs(setup, cell, result.bytes) }
 
   flag = if cell.is_rough() { "!" } else { "" }
-  "{flag}{entry_text(setup, cell)} {reason_for(cell).letter}"
+  "{flag}{entry_text(setup, cell)} {reason_for(cell).sign().letter}"
 }
 
 fn text_rows(setup: Setup, cells: Grid<Cell>) -> Grid<Text> {
@@ -114,9 +139,9 @@ pub fn table_text(setup: Setup, cells: Grid<Cell>) -> Text {
 // Explains only the signs that this table uses.
 fn legend(cells: Grid<Cell>) -> Text {
   var rows = Grid<Text>()
-  for reason in Reason.all {
+  for reason in reasons {
     if count(cells, cell => reason_for(cell) == reason) > 0 {
-      rows.push([reason.letter, reason.meaning])
+      rows.push([reason.sign().letter, reason.sign().meaning])
     }
   }
 
@@ -150,20 +175,15 @@ fn cell_fields(setup: Setup, cell: Cell) -> List<Text> {
   claim (result[2] == "marked") == (cell.entry is none)
   claim (result[2] == "rough") == cell.is_rough()
   claim (result[2] == "ok") == cell.is_ready()
-  claim if cell.is_right(setup) {
-    any reason: Reason {
-      result[3] == reason.name and is_true_letter(setup, cell, reason.letter.bytes.first())
-    }
-  }
-
+  claim if cell.is_right(setup) { is_true_letter(setup, cell, letter_named(result[3])) }
   claim result.last() is some(last) and last == held_by(cell)
 
   status = if cell.entry is none { "marked" } else if cell.is_rough() { "rough" } else { "ok" }
   blanks = List.filled(trial_columns.size, Text(""))
   var fields: List<Text> = ["{cell.point.speed_rpm}", "{cell.point.load_kpa}", status]
-  fields.push(reason_for(cell).name)
+  fields.push(reason_for(cell).name())
   fields.append(cell.entry.map(entry => trial_fields(setup, entry.final)) else blanks)
-  fields.push(cell.obstacle.name)
+  fields.push(cell.obstacle.name())
   fields.append(cell.entry.map(entry => trial_fields(setup, entry.best)) else blanks)
   fields.push(held_by(cell))
   fields
@@ -184,7 +204,10 @@ fn held_by(cell: Cell) -> Text {
 
 pub fn sweep_csv(setup: Setup, trials: [Trial]) -> Text {
   var rows: Grid<Text> = [trial_columns + ["verdict"]]
-  for trial in trials { rows.push(trial_fields(setup, trial) + [trial.verdict.name]) }
+  for trial in trials {
+    rows.push(trial_fields(setup, trial) + [trial.verdict.name()])
+  }
+
   to_csv(rows)
 }
 

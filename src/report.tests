@@ -28,7 +28,14 @@ test "a printed angle reads back exactly" (near: Advance, step: AngleStep) {
 }
 
 test "the limits' lines in the legend come after the late burn's" {
-  obstacles: List<sweep.Obstacle> = [:range, :exhaust, :pressure, :late_burn, :knock, :torque_peak]
+  obstacles: List<Obstacle> = [
+    :range,
+    :fault(:exhaust),
+    :fault(:pressure),
+    :fault(:late_burn),
+    :fault(:knock),
+    :torque_peak,
+  ]
   cells = obstacles.map(obstacle => Cell { ..cell_with(none), obstacle })
   expect legend([cells]).lines().map(line => line[..1]).join("") == "TKBPERn"
 }

@@ -2,19 +2,35 @@
 import ./controller { Advance, Degrees }
 import ./cycle { Outcome }
 import ./engine { Engine }
+import ./fault { Fault }
 import ./quantities { OperatingPoint }
 
-pub type Verdict = acceptable | knock | late_burn | pressure | exhaust | too_early
+pub type Verdict = acceptable | fault(Fault) | too_early
+
+pub fn Verdict.name(self) -> Str {
+  match self {
+    :acceptable => "acceptable"
+    :fault(fault) => fault.name
+    :too_early => "too_early"
+  }
+}
 
 pub data Trial { advance: Advance, outcome: Outcome, verdict: Verdict }
 
 // What stops a cell's best choice from gaining torque. It's printed as `best_limit`.
-pub type Obstacle = torque_peak | range | knock | late_burn | pressure | exhaust
+pub type Obstacle = torque_peak | range | fault(Fault)
+
+pub fn Obstacle.name(self) -> Str {
+  match self {
+    :torque_peak => "torque_peak"
+    :range => "range"
+    :fault(fault) => fault.name
+  }
+}
 
 pub fn Trial.is_acceptable(self) -> Bool { @verdict == :acceptable }
 
-// The spark could damage the engine.
-pub fn Trial.is_harmful(self) -> Bool { @verdict is :knock | :pressure | :exhaust }
+pub fn Trial.is_harmful(self) -> Bool { @verdict is :fault(fault) and fault.is_harmful }
 
 pub fn Trial.torque_nm(self) -> F64 { @outcome.torque_nm }
 
@@ -39,16 +55,16 @@ pub fn judge(engine: Engine, outcome: Outcome) -> Verdict {
   }
 
   spec keeps_exhaust = if engine.limits.max_exhaust_k is some(max_k) { outcome.exhaust_k <= max_k }
-  claim (result == :knock) == not is_clear
-  claim (result == :late_burn) == (is_clear and not outcome.burns_in_time)
-  claim (result == :pressure) == (burns_well and not keeps_pressure)
-  claim (result == :exhaust) == (burns_well and keeps_pressure and not keeps_exhaust)
+  claim (result == :fault(:knock)) == not is_clear
+  claim (result == :fault(:late_burn)) == (is_clear and not outcome.burns_in_time)
+  claim (result == :fault(:pressure)) == (burns_well and not keeps_pressure)
+  claim (result == :fault(:exhaust)) == (burns_well and keeps_pressure and not keeps_exhaust)
   claim (result == :acceptable) == (burns_well and keeps_pressure and keeps_exhaust)
 
-  if not engine.knock.keeps_margin(outcome.knock_integral) { return :knock }
-  if not outcome.burns_in_time { return :late_burn }
-  if not engine.limits.allows_peak(outcome.peak_pressure_kpa) { return :pressure }
-  if not engine.limits.allows_exhaust(outcome.exhaust_k) { return :exhaust }
+  if not engine.knock.keeps_margin(outcome.knock_integral) { return :fault(:knock) }
+  if not outcome.burns_in_time { return :fault(:late_burn) }
+  if not engine.limits.allows_peak(outcome.peak_pressure_kpa) { return :fault(:pressure) }
+  if not engine.limits.allows_exhaust(outcome.exhaust_k) { return :fault(:exhaust) }
   :acceptable
 }
 
@@ -221,10 +237,7 @@ fn find_deciding(trials: [Trial], best: Trial?) -> Size {
 // The trial at this position is what the obstacle says it is.
 pub spec fn stands_for(trials: [Trial], at: Int, obstacle: Obstacle) -> Bool {
   match obstacle {
-    :knock => trials[at].verdict == :knock
-    :late_burn => trials[at].verdict == :late_burn
-    :pressure => trials[at].verdict == :pressure
-    :exhaust => trials[at].verdict == :exhaust
+    :fault(fault) => trials[at].verdict == :fault(fault)
     :range => trials[at].is_acceptable() and (at == 0 or at == trials.size - 1)
     :torque_peak => trials[at].is_acceptable() and 0 < at < trials.size - 1
   }
@@ -248,32 +261,26 @@ pub fn obstacle(trials: [Trial], best: Trial?) -> Obstacle {
   // A later spark would have had as much torque as the peak, so the panic below is never reached.
   prove trials[at].verdict != :too_early
   match trials[at].verdict {
-    :knock => :knock
-    :late_burn => :late_burn
-    :pressure => :pressure
-    :exhaust => :exhaust
+    :fault(fault) => :fault(fault)
     :acceptable => if 0 < at < trials.size - 1 { :torque_peak } else { :range }
     :too_early => panic("neither a rival nor the peak is too early")
   }
 }
 
-// The verdicts that a spark can earn by itself, in the order that they're judged.
-const faults: List<Verdict> = [:knock, :late_burn, :pressure, :exhaust]
-
-pub spec fn are_later_faults(trials: [Trial], listed: [Verdict]) -> Bool {
+pub spec fn are_later_faults(trials: [Trial], listed: [Fault]) -> Bool {
   opaque
-  every fault: Verdict {
+  every fault: Fault {
     is_found = any at, trial in trials {
-      trial.verdict == fault and every later in 0..at { not trials[later].is_acceptable() }
+      trial.verdict == :fault(fault) and every later in 0..at { not trials[later].is_acceptable() }
     }
 
-    listed.has(fault) == (fault is not (:acceptable | :too_early) and is_found)
+    listed.has(fault) == is_found
   }
 }
 
 // The faults of the sparks that are later than every acceptable one. If none is acceptable, that's
 // all of the sparks.
-pub fn later_faults(trials: [Trial]) -> List<Verdict> {
+pub fn later_faults(trials: [Trial]) -> List<Fault> {
   claim every at in 0..result.size {
     every before in 0..at { Int(result[before]) < Int(result[at]) }
   }
@@ -281,5 +288,5 @@ pub fn later_faults(trials: [Trial]) -> List<Verdict> {
   claim are_later_faults(trials, result)
 
   latest = trials.find_where(trial => trial.is_acceptable()) else trials.size
-  faults.filter(fault => trials[..latest].any(trial => trial.verdict == fault))
+  Fault.all.filter(fault => trials[..latest].any(trial => trial.verdict == :fault(fault)))
 }

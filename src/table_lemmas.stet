@@ -138,7 +138,7 @@ proof fn faults_are_complete(
   point: OperatingPoint,
   trials: [Trial],
   latest: Advance?,
-  faults: [Verdict],
+  faults: [Fault],
 ) {
   require not trials.is_empty() and sweep.is_in_order(trials)
   require sweep.is_too_early_with_cause(trials) and is_whole_sweep(setup, point, trials)
@@ -153,11 +153,8 @@ proof fn faults_are_complete(
 
   claim are_later_faults(setup, point, latest, faults)
 
-  prove every verdict: Verdict {
-    if verdict is not (:acceptable | :too_early)
-        and has_later_verdict(setup, point, latest, verdict) {
-      faults.has(verdict)
-    }
+  prove every fault: Fault {
+    if has_later_fault(setup, point, latest, fault) { faults.has(fault) }
   }
 
   // The latest candidate of all is never too early, so it has a fault unless it's the entry.

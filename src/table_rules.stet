@@ -51,7 +51,7 @@ spec fn beats_later_harm(setup: Setup, point: OperatingPoint, trial: Trial) -> B
     if advance < trial.advance
         and setup.controller.can_use(advance)
         and sweep.run_trial(setup.engine, point, advance) returns later
-        and later.verdict is :knock | :pressure | :exhaust {
+        and later.verdict is :fault(:knock | :pressure | :exhaust) {
       later.torque_nm() < trial.torque_nm()
     }
   }
@@ -161,10 +161,7 @@ pub spec fn has_obstacle(
         is_peak(setup, point, trial)
       })
       and match obstacle {
-        :knock => trial.verdict == :knock
-        :late_burn => trial.verdict == :late_burn
-        :pressure => trial.verdict == :pressure
-        :exhaust => trial.verdict == :exhaust
+        :fault(fault) => trial.verdict == :fault(fault)
         :range => chosen == advance and setup.controller.is_at_end(advance)
         :torque_peak => chosen == advance and not setup.controller.is_at_end(advance)
       }
@@ -411,16 +408,16 @@ spec fn is_later(setup: Setup, entry: Advance?, advance: Advance) -> Bool {
   setup.controller.can_use(advance) and if entry is some(chosen) { advance < chosen }
 }
 
-spec fn has_later_verdict(
+spec fn has_later_fault(
   setup: Setup,
   point: OperatingPoint,
   entry: Advance?,
-  verdict: Verdict,
+  fault: Fault,
 ) -> Bool {
   any advance: Advance {
     is_later(setup, entry, advance)
       and sweep.run_trial(setup.engine, point, advance) returns later
-      and later.verdict == verdict
+      and later.verdict == :fault(fault)
   }
 }
 
@@ -430,12 +427,11 @@ spec fn are_later_faults(
   setup: Setup,
   point: OperatingPoint,
   entry: Advance?,
-  faults: [Verdict],
+  faults: [Fault],
 ) -> Bool {
   opaque
-  (every verdict: Verdict {
-    is_fault = verdict is :knock | :late_burn | :pressure | :exhaust
-    faults.has(verdict) == (is_fault and has_later_verdict(setup, point, entry, verdict))
+  (every fault: Fault {
+    faults.has(fault) == has_later_fault(setup, point, entry, fault)
   }) and faults.is_empty() == every advance: Advance { not is_later(setup, entry, advance) }
 }
 

@@ -4,17 +4,18 @@ part table_retard, table_rules, table_lemmas
 
 import parallel
 import ./controller { Advance, Degrees, Retard, Shift }
+import ./fault { Fault }
 import ./quantities { Finite, Load, OperatingPoint }
 import ./setup { Setup }
 import ./smoothing { Grid, Jump, Ladder }
-import ./sweep { Obstacle, Trial, Verdict }
+import ./sweep { Obstacle, Trial }
 
 pub data Cell {
   point: OperatingPoint,
   obstacle: Obstacle,  // What stops the best choice from gaining torque.
   entry: Entry?,       // A marked cell has none.
   // What rules out the sparks that are later than every acceptable one.
-  later_faults: List<Verdict>,
+  later_faults: List<Fault>,
 }
 
 pub data Entry {
@@ -217,7 +218,7 @@ type Survey {
   obstacle: Obstacle,
   choices: List<Trial>,
   acceptable: List<Advance>,  // A retard may ask for one of these that isn't among the choices.
-  later_faults: List<Verdict>,
+  later_faults: List<Fault>,
   most_torque_nm: Finite,
 }
 

@@ -92,7 +92,7 @@ test "each cell's obstacle is what the independent model finds in its way" {
   setup = each(small_setup, boosted_setup, fragile_setup(), rough_setup(), gap_setup())
   for cells in build(setup) {
     for cell in cells {
-      expect cell.obstacle.name == modeled_obstacle(modeled_sweep(setup, cell.point))
+      expect cell.obstacle.name() == modeled_obstacle(modeled_sweep(setup, cell.point))
     }
   }
 }
@@ -123,7 +123,7 @@ test "a small table is smoothed around its marked cell" {
   expect cells.map(row => row.map(cell => cell.advance()))
     == [[18, 27, 36], [12, 21, 30], [0, 9, 18], [none, 6, 15]]
   expect cells[0].map(cell => cell.obstacle) == [:torque_peak, :torque_peak, :range]
-  expect cells[3].map(cell => cell.obstacle) == [:knock, :knock, :knock]
+  expect cells[3].map(cell => cell.obstacle) == [:fault(:knock), :fault(:knock), :fault(:knock)]
   expect cells.all(row => row.all(cell => not cell.is_rough()))
 }
 
