@@ -4,6 +4,7 @@ import io
 import system
 import ./controller { Retard }
 import ./cycle { State }
+import ./messages
 import ./quantities { Finite, Load, OperatingPoint, Positive }
 import ./report
 import ./setup { Setup }
@@ -74,8 +75,8 @@ fn build(setup: Setup, options: BuildOptions) -> Output {
     :cells => report.cells_csv(setup, cells)
   }
 
-  notes = report.retard_notes(setup, cells, options.retard)
-  Output { text, notes, warnings: report.warnings(cells) }
+  notes = messages.retard_notes(setup, cells, options.retard)
+  Output { text, notes, warnings: messages.warnings(cells) }
 }
 
 fn sweep_cell(setup: Setup, options: SweepOptions) -> Output {

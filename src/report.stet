@@ -1,7 +1,7 @@
 // Lays out the results, for a person to read, or as CSV.
 import csv
 import unicode
-import ./controller { AngleStep, Degrees, Retard, Shift }
+import ./controller { AngleStep, Degrees }
 import ./cycle { State }
 import ./fault { Fault }
 import ./setup { Setup }
@@ -77,7 +77,7 @@ fn reason_for(cell: Cell) -> Reason {
 }
 
 // Prints as many places as the step has, which is exact for any multiple of it.
-fn angle_text(angle: Degrees, step: AngleStep) -> Text {
+pub fn angle_text(angle: Degrees, step: AngleStep) -> Text {
   require angle.units % step.units == 0
 
   unused = step.text().size - step.text().without_trailing_zeros().size
@@ -140,17 +140,21 @@ pub fn table_text(setup: Setup, cells: Grid<Cell>) -> Text {
 fn legend(cells: Grid<Cell>) -> Text {
   var rows = Grid<Text>()
   for reason in reasons {
-    if count(cells, cell => reason_for(cell) == reason) > 0 {
+    if has_cell(cells, cell => reason_for(cell) == reason) {
       rows.push([reason.sign().letter, reason.sign().meaning])
     }
   }
 
-  if count(cells, cell => cell.entry is none) > 0 { rows.push([mark, "no angle is acceptable"]) }
-  if count(cells, cell => cell.is_rough()) > 0 {
+  if has_cell(cells, cell => cell.entry is none) { rows.push([mark, "no angle is acceptable"]) }
+  if has_cell(cells, cell => cell.is_rough()) {
     rows.push(["!", "rough: too far ahead of a neighbor, but no later angle is acceptable"])
   }
 
   unicode.format_table(rows, [])
+}
+
+fn has_cell(cells: Grid<Cell>, matches: fn(Cell) -> Bool) -> Bool {
+  cells.any(row => row.any(matches))
 }
 
 // The bare table, to paste into a calibration tool.
@@ -251,105 +255,4 @@ fn to_csv(rows: Grid<Text>) -> Text {
   var writer = csv.Writer.for_programs(',', :lf)
   for row in rows { writer.write_row(row) }
   writer.take_text()
-}
-
-// Says what in the table needs a person's attention, if anything does.
-pub fn warnings(cells: Grid<Cell>) -> List<Text> {
-  claim result.is_empty()
-    == (timing_map.is_ready(cells) and every row in cells {
-      every cell in row { not cell.is_weak() }
-    })
-
-  claim every row in cells {
-    every cell in row {
-      if weakness(cell) is some(line) { result.has(line) }
-    }
-  }
-
-  // The last line has the counts, if there's anything to count.
-  claim every at, line in result {
-    (at == result.size - 1 and not timing_map.is_ready(cells)) or any row in cells {
-      any cell in row { weakness(cell) == line }
-    }
-  }
-
-  lines = cell_lines(cells, weakness)
-  marked = count(cells, cell => cell.entry is none)
-  rough = count(cells, cell => cell.is_rough())
-  prove (marked == 0 and rough == 0) == timing_map.is_ready(cells)
-  if marked == 0 and rough == 0 { return lines }
-  lines + ["cells with no acceptable angle: {marked}; cells left rough: {rough}"]
-}
-
-fn weakness(cell: Cell) -> Text? {
-  claim (result is none) == not cell.is_weak()
-
-  if not cell.is_weak() { return none }
-  "{place_text(cell)}: too little torque"
-}
-
-// Someone who counts on the retard has to hear where it fell short or went further, which neither a
-// letter nor the bare table shows.
-pub fn retard_notes(setup: Setup, cells: Grid<Cell>, retard: Retard) -> List<Text> {
-  spec rounded_retard = setup.controller.round_up(retard)
-  claim result.is_empty() == every row in cells {
-    every cell in row { cell.is_retarded_by(rounded_retard) }
-  }
-
-  claim every row in cells {
-    every cell in row {
-      if missed_retard(setup, cell, rounded_retard) is some(line) { result.has(line) }
-    }
-  }
-
-  // The first line has the count, if some entry falls short.
-  spec is_any_short = any row in cells {
-    any cell in row {
-      cell.entry is some(entry) and entry.final.advance > entry.smoothed - rounded_retard
-    }
-  }
-
-  claim every at, line in result {
-    (at == 0 and is_any_short) or any row in cells {
-      any cell in row { missed_retard(setup, cell, rounded_retard) == line }
-    }
-  }
-
-  shift = setup.controller.round_up(retard)
-  lines = cell_lines(cells, cell => missed_retard(setup, cell, shift))
-  short = count(cells, cell => cell.entry is some(entry) and entry.retarded_by() < shift)
-  if short == 0 { return lines }
-  ["entries that can't be delayed as far as --retard asks: {short}"] + lines
-}
-
-fn missed_retard(setup: Setup, cell: Cell, shift: Shift) -> Text? {
-  claim (result is none) == cell.is_retarded_by(shift)
-
-  moved = try cell.entry?.retarded_by()
-  if moved == shift { return none }
-  step = setup.controller.angle_step_deg
-  "{place_text(cell)}: delayed by {angle_text(moved, step)}, not {angle_text(shift, step)}"
-}
-
-fn place_text(cell: Cell) -> Text { "{cell.point.speed_rpm} rpm, {cell.point.load_kpa} kPa" }
-
-// What there is to say of each cell, in the order of `cells_csv`.
-fn cell_lines(cells: Grid<Cell>, say: fn(Cell) -> Text?) -> List<Text> {
-  claim every row in cells {
-    every cell in row {
-      if say(cell) is some(line) { result.has(line) }
-    }
-  }
-
-  claim every line in result {
-    any row in cells {
-      any cell in row { say(cell) == line }
-    }
-  }
-
-  cells.flat_map(row => row.filter_map(say))
-}
-
-fn count(cells: Grid<Cell>, matches: fn(Cell) -> Bool) -> Int {
-  cells.sum(row => row.count(matches))
 }
