@@ -1,6 +1,6 @@
 // Builds the ignition table: sweeps every cell, smooths the best choices, delays them by any
-// retard, and simulates each final entry again.
-part table_retard, table_rules, table_lemmas
+// retard, and simulates each final entry again. What's promised of it is in table_rules.stet.
+part table_rules, table_survey, table_retard, table_lemmas
 
 import parallel
 import ./controller { Advance, Degrees, Retard, Shift }
@@ -90,49 +90,6 @@ spec fn has_best_choices(surveys: Grid<Survey>, cells: Grid<Cell>) -> Bool {
   }
 }
 
-fn survey_all(setup: Setup) -> Grid<Survey> {
-  claim succeeds == every load_kpa in setup.loads_kpa { can_simulate_row(setup, load_kpa) }
-  claim if succeeds {
-    result.size == setup.loads_kpa.size
-      and every row, surveyed in result { is_surveyed(setup, setup.loads_kpa[row], surveyed) }
-  }
-
-  parallel.map(setup.loads_kpa, load_kpa => survey_row(setup, load_kpa))
-}
-
-spec fn is_surveyed(setup: Setup, load_kpa: F64, surveyed: [Survey]) -> Bool {
-  surveyed.size == setup.speeds_rpm.size and every column, found in surveyed {
-    found.point.load_kpa == load_kpa
-      and found.point.speed_rpm == setup.speeds_rpm[column]
-      and found.is_right(setup)
-      and found.misses_nothing(setup)
-      and found.offers_what_it_may(setup)
-      and found.lists_acceptable(setup)
-  }
-}
-
-fn survey_row(setup: Setup, load_kpa: Load) -> List<Survey> {
-  claim succeeds == can_simulate_row(setup, load_kpa)
-  claim if succeeds { is_surveyed(setup, load_kpa, result) }
-
-  // This lets the prover go from one cell's failure to the whole row's.
-  prove every speed_rpm in setup.speeds_rpm {
-    if can_simulate_row(setup, load_kpa) {
-      can_simulate(setup, OperatingPoint { speed_rpm, load_kpa })
-    }
-  }
-
-  parallel.map(setup.speeds_rpm, speed_rpm => survey(setup, OperatingPoint { speed_rpm, load_kpa }))
-}
-
-spec fn is_offered(setup: Setup, surveys: Grid<Survey>, entries: Grid<Advance?>) -> Bool {
-  entries.size == surveys.size and every row, surveyed in surveys {
-    entries[row].size == surveyed.size and every column, found in surveyed {
-      found.offers(entries[row][column], setup.smoothing.is_rough(entries, row, column))
-    }
-  }
-}
-
 fn smooth(setup: Setup, surveys: Grid<Survey>) -> Grid<Advance?> {
   proved require every surveyed in surveys {
     every found in surveyed { found.misses_nothing(setup) }
@@ -211,147 +168,6 @@ fn finish_row(
     surveys[column].finish(setup, smoothed[column], advances[row][column], is_rough)
   })
 }
-
-// What one cell's sweep found.
-type Survey {
-  point: OperatingPoint,
-  obstacle: Obstacle,
-  choices: List<Trial>,
-  acceptable: List<Advance>,  // A retard may ask for one of these that isn't among the choices.
-  later_faults: List<Fault>,
-  most_torque_nm: Finite,
-}
-
-spec fn Survey.is_right(self, setup: Setup) -> Bool {
-  opaque
-  if not has_obstacle(setup, @point, @choices.last()?.advance, @obstacle) { return false }
-  if not are_later_faults(setup, @point, @choices.first()?.advance, @later_faults) { return false }
-  if not is_most_torque(setup, @point, @most_torque_nm) { return false }
-  best = @choices.last()
-    else return every advance: Advance { not is_acceptable(setup, @point, advance) }
-  sweep.is_in_order(@choices)
-    and has_most_torque(setup, @point, best)
-    and has_nothing_later(setup, @point, @choices[0].advance)
-    and every choice in @choices {
-      is_sound(setup, @point, choice) and gains_from_advance(setup, @point, choice)
-    }
-}
-
-// On the way from a choice to any angle with more torque, there's another choice.
-spec fn Survey.misses_nothing(self, setup: Setup) -> Bool {
-  opaque
-  every choice in @choices {
-    every advance: Advance {
-      if improves_on(setup, @point, advance, choice.advance) {
-        any next in @choices { choice.advance < next.advance <= advance }
-      }
-    }
-  }
-}
-
-spec fn Survey.offers(self, entry: Advance?, is_rough: Bool) -> Bool {
-  advance = entry else return @choices.is_empty()
-  if is_rough { return @choices.first()?.advance == advance }
-  any choice in @choices { choice.advance == advance }
-}
-
-spec fn Survey.offers_what_it_may(self, setup: Setup) -> Bool {
-  opaque
-  every entry: Advance? {
-    every is_rough: Bool {
-      @offers(entry, is_rough) == may_smooth_to(setup, @point, entry, is_rough)
-    }
-  }
-}
-
-spec fn Survey.lists_acceptable(self, setup: Setup) -> Bool {
-  opaque
-  every advance: Advance {
-    @acceptable.has(advance) == is_acceptable(setup, @point, advance)
-  }
-}
-
-fn survey(setup: Setup, point: OperatingPoint) -> Survey {
-  claim succeeds == can_simulate(setup, point)
-  claim if succeeds { identical(result.point, point) and result.is_right(setup) }
-  claim if succeeds { result.misses_nothing(setup) }
-  claim if succeeds { result.offers_what_it_may(setup) }
-  claim if succeeds { result.lists_acceptable(setup) }
-
-  trials = run_sweep(setup, point)
-  choices = sweep.choices(trials)
-  prove every choice in choices { is_sound(setup, point, choice) }
-  prove every choice in choices { gains_from_advance(setup, point, choice) }
-  prove every choice in choices { is_worth_using(setup, point, choice.advance) }
-  prove every advance: Advance {
-    if is_acceptable(setup, point, advance)
-        and sweep.run_trial(setup.engine, point, advance) returns other {
-      any choice in choices { sweep.is_as_good(choice, other) }
-    }
-  }
-
-  prove if choices.last() is some(best) { has_most_torque(setup, point, best) }
-  obstacle = sweep.obstacle(trials, choices.last())
-  proof obstacle_is_true(setup, point, trials, choices.last(), obstacle)
-  later_faults = sweep.later_faults(trials)
-  proof faults_are_complete(setup, point, trials, choices.first()?.advance, later_faults)
-  acceptable = sweep.acceptable_angles(trials)
-  most_torque_nm = trials[sweep.find_peak(trials)].torque_nm()
-  proof most_torque_is_true(setup, point, trials, sweep.find_peak(trials))
-  found = Survey { point, obstacle, choices, acceptable, later_faults, most_torque_nm }
-  prove found.is_right(setup)
-  proof offers_are_complete(setup, found)
-  found
-}
-
-// The trials are the controller's candidates, each with its own outcome and a true verdict.
-spec fn is_whole_sweep(setup: Setup, point: OperatingPoint, trials: [Trial]) -> Bool {
-  opaque
-  (every at, trial in trials {
-    setup.controller.can_use(trial.advance)
-      and setup.controller.is_at_end(trial.advance) == (at == 0 or at == trials.size - 1)
-      and sweep.run_trial(setup.engine, point, trial.advance) returns alone
-      and alone.advance == trial.advance
-      and identical(alone.outcome, trial.outcome)
-      and alone.verdict == (if trial.verdict == :too_early { :acceptable } else { trial.verdict })
-      and trial.is_acceptable() == is_acceptable(setup, point, trial.advance)
-  })
-    and every advance: Advance {
-      if setup.controller.can_use(advance) {
-        any trial in trials { trial.advance == advance }
-      }
-    }
-}
-
-// The sweep accepts exactly the angles that the table's promises call acceptable.
-fn run_sweep(setup: Setup, point: OperatingPoint) -> List<Trial> {
-  claim succeeds == can_simulate(setup, point)
-  claim if succeeds { not result.is_empty() and sweep.is_in_order(result) }
-  claim if succeeds { sweep.is_too_early_with_cause(result) }
-  claim if succeeds { is_whole_sweep(setup, point, result) }
-  claim if succeeds {
-    every trial in result {
-      if trial.is_acceptable() { is_sound(setup, point, trial) }
-    }
-  }
-
-  claim if succeeds {
-    every advance: Advance {
-      if is_acceptable(setup, point, advance) {
-        any trial in result { trial.advance == advance and trial.is_acceptable() }
-      }
-    }
-  }
-
-  trials = sweep.run(setup.engine, point, setup.controller.candidates())
-  prove every trial in trials {
-    trial.is_acceptable() == is_acceptable(setup, point, trial.advance)
-  }
-
-  trials
-}
-
-fn Survey.ladder(self) -> Ladder { @choices.map(choice => choice.advance) }
 
 fn Survey.finish(
   self,
