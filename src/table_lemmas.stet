@@ -1,6 +1,40 @@
 // Ties what the surveys offer to the terms of the table's claims.
 part of timing_map
 
+// What was found among the sweep's trials is true of the setup.
+proof fn survey_is_true(setup: Setup, trials: [Trial], found: Survey) {
+  require not trials.is_empty() and sweep.is_in_order(trials)
+  require sweep.is_too_early_with_cause(trials) and is_whole_sweep(setup, found.point, trials)
+  require every trial in trials {
+    if trial.is_acceptable() { is_sound(setup, found.point, trial) }
+  }
+
+  require identical(found.choices, sweep.choices(trials))
+  require sweep.is_obstacle_of(trials, found.choices.last(), found.obstacle)
+  require sweep.are_later_faults(trials, found.later_faults)
+  require found.most_torque_nm == trials[sweep.find_peak(trials)].torque_nm()
+  claim found.is_right(setup) and found.misses_nothing(setup) and found.offers_what_it_may(setup)
+
+  point = found.point
+  choices = found.choices
+  prove every choice in choices { is_sound(setup, point, choice) }
+  prove every choice in choices { gains_from_advance(setup, point, choice) }
+  prove every choice in choices { is_worth_using(setup, point, choice.advance) }
+  prove every advance: Advance {
+    if is_acceptable(setup, point, advance)
+        and sweep.run_trial(setup.engine, point, advance) returns other {
+      any choice in choices { sweep.is_as_good(choice, other) }
+    }
+  }
+
+  prove if choices.last() is some(best) { has_most_torque(setup, point, best) }
+  obstacle_is_true(setup, point, trials, choices.last(), found.obstacle)
+  faults_are_complete(setup, point, trials, choices.first()?.advance, found.later_faults)
+  most_torque_is_true(setup, point, trials, sweep.find_peak(trials))
+  prove found.is_right(setup)
+  offers_are_complete(setup, found)
+}
+
 proof fn offers_are_complete(setup: Setup, found: Survey) {
   require found.is_right(setup)
   require every choice in found.choices { is_worth_using(setup, found.point, choice.advance) }
@@ -70,6 +104,33 @@ proof fn most_torque_is_true(setup: Setup, point: OperatingPoint, trials: [Trial
   require sweep.is_in_order(trials) and is_whole_sweep(setup, point, trials)
   require 0 <= at < trials.size and sweep.is_peak(trials, at)
   claim is_most_torque(setup, point, trials[at].torque_nm())
+}
+
+// What an entry says of itself is true: whether it gives up torque, and whether it has too little.
+proof fn entry_is_true(setup: Setup, found: Survey, entry: Entry) {
+  require found.is_right(setup) and found.misses_nothing(setup)
+  require found.offers(entry.smoothed, false) and identical(found.choices.last(), entry.best)
+  require is_sound(setup, found.point, entry.final) and entry.final.advance <= entry.smoothed
+  require identical(entry.final, sweep.run_trial(setup.engine, found.point, entry.final.advance))
+  require entry.most_torque_nm == found.most_torque_nm
+  claim entry.smoothed <= entry.best.advance
+  claim entry.is_later_than_best()
+    == any better: Advance { improves_on(setup, found.point, better, entry.final.advance) }
+
+  claim entry.is_weak() == not has_useful_torque(setup, found.point, entry.final)
+  claim if entry.final.torque_nm() <= 0.0 { entry.is_weak() }
+
+  advance = entry.final.advance
+  best = entry.best
+  prove advance <= entry.smoothed <= best.advance
+  prove is_sound(setup, found.point, best) and gains_from_advance(setup, found.point, best)
+  prove if advance < best.advance { improves_on(setup, found.point, best.advance, advance) }
+  prove if advance == best.advance { entry.final.torque_nm() == best.torque_nm() }
+  prove every other: Advance {
+    if improves_on(setup, found.point, other, advance) { advance < best.advance }
+  }
+
+  weakness_is_true(setup, found.point, entry)
 }
 
 proof fn most_stands_for_all(setup: Setup, point: OperatingPoint, most_nm: F64, torque_nm: F64) {

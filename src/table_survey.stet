@@ -47,27 +47,16 @@ fn survey(setup: Setup, point: OperatingPoint) -> Survey {
 
   trials = run_sweep(setup, point)
   choices = sweep.choices(trials)
-  prove every choice in choices { is_sound(setup, point, choice) }
-  prove every choice in choices { gains_from_advance(setup, point, choice) }
-  prove every choice in choices { is_worth_using(setup, point, choice.advance) }
-  prove every advance: Advance {
-    if is_acceptable(setup, point, advance)
-        and sweep.run_trial(setup.engine, point, advance) returns other {
-      any choice in choices { sweep.is_as_good(choice, other) }
-    }
+  found = Survey {
+    point,
+    obstacle: sweep.obstacle(trials, choices.last()),
+    choices,
+    acceptable: sweep.acceptable_angles(trials),
+    later_faults: sweep.later_faults(trials),
+    most_torque_nm: trials[sweep.find_peak(trials)].torque_nm(),
   }
 
-  prove if choices.last() is some(best) { has_most_torque(setup, point, best) }
-  obstacle = sweep.obstacle(trials, choices.last())
-  proof obstacle_is_true(setup, point, trials, choices.last(), obstacle)
-  later_faults = sweep.later_faults(trials)
-  proof faults_are_complete(setup, point, trials, choices.first()?.advance, later_faults)
-  acceptable = sweep.acceptable_angles(trials)
-  most_torque_nm = trials[sweep.find_peak(trials)].torque_nm()
-  proof most_torque_is_true(setup, point, trials, sweep.find_peak(trials))
-  found = Survey { point, obstacle, choices, acceptable, later_faults, most_torque_nm }
-  prove found.is_right(setup)
-  proof offers_are_complete(setup, found)
+  proof survey_is_true(setup, trials, found)
   found
 }
 
@@ -80,14 +69,6 @@ fn run_sweep(setup: Setup, point: OperatingPoint) -> List<Trial> {
   claim if succeeds {
     every trial in result {
       if trial.is_acceptable() { is_sound(setup, point, trial) }
-    }
-  }
-
-  claim if succeeds {
-    every advance: Advance {
-      if is_acceptable(setup, point, advance) {
-        any trial in result { trial.advance == advance and trial.is_acceptable() }
-      }
     }
   }
 

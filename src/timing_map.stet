@@ -169,6 +169,7 @@ fn finish_row(
   })
 }
 
+// Makes the cell, and simulates its entry again at the angle where it ended up.
 fn Survey.finish(
   self,
   setup: Setup,
@@ -189,13 +190,8 @@ fn Survey.finish(
     result.advance() == retarded and result.is_rough() == (is_rough and retarded is not none)
   }
 
-  (some(before), some(advance)) = (smoothed, retarded) else return Cell {
-    point: @point,
-    obstacle: @obstacle,
-    entry: none,
-    later_faults: @later_faults,
-  }
-
+  marked = Cell { point: @point, obstacle: @obstacle, entry: none, later_faults: @later_faults }
+  (some(before), some(advance)) = (smoothed, retarded) else return marked
   final = sweep.run_trial(setup.engine, @point, advance)
 
   // The promise doesn't rest on the test below, which is a last defense.
@@ -203,14 +199,7 @@ fn Survey.finish(
   if not final.is_acceptable() { panic("a final entry failed its second simulation") }
 
   best = @choices.last() else panic("a cell with an entry has a choice")
-  prove advance <= before <= best.advance
-  prove if advance < best.advance { improves_on(setup, @point, best.advance, advance) }
-  prove if advance == best.advance { final.torque_nm() == best.torque_nm() }
-  prove every other: Advance {
-    if improves_on(setup, @point, other, advance) { advance < best.advance }
-  }
-
   entry = Entry { final, best, smoothed: before, is_rough, most_torque_nm: @most_torque_nm }
-  proof weakness_is_true(setup, @point, entry)
-  Cell { point: @point, obstacle: @obstacle, entry, later_faults: @later_faults }
+  proof entry_is_true(setup, self, entry)
+  Cell { ..marked, entry }
 }
