@@ -117,8 +117,7 @@ proof fn entry_is_true(setup: Setup, found: Survey, entry: Entry) {
   claim entry.is_later_than_best()
     == any better: Advance { improves_on(setup, found.point, better, entry.final.advance) }
 
-  claim entry.is_weak() == not has_useful_torque(setup, found.point, entry.final)
-  claim if entry.final.torque_nm() <= 0.0 { entry.is_weak() }
+  claim has_true_weakness(setup, found.point, entry)
 
   advance = entry.final.advance
   best = entry.best
@@ -140,8 +139,7 @@ proof fn most_stands_for_all(setup: Setup, point: OperatingPoint, most_nm: F64, 
 
 proof fn weakness_is_true(setup: Setup, point: OperatingPoint, entry: Entry) {
   require is_most_torque(setup, point, entry.most_torque_nm) and is_sound(setup, point, entry.final)
-  claim entry.is_weak() == not has_useful_torque(setup, point, entry.final)
-  claim if entry.final.torque_nm() <= 0.0 { entry.is_weak() }
+  claim has_true_weakness(setup, point, entry)
 
   most_stands_for_all(setup, point, entry.most_torque_nm, 4.0 * entry.final.torque_nm())
   most_stands_for_all(setup, point, entry.most_torque_nm, entry.final.torque_nm())
@@ -220,88 +218,4 @@ proof fn faults_are_complete(
 
   // The latest candidate of all is never too early, so it has a fault unless it's the entry.
   prove trials[0].verdict != :too_early
-}
-
-proof fn entry_obeys_retard(
-  setup: Setup,
-  point: OperatingPoint,
-  smoothed: Advance?,
-  shift: Shift,
-  ladder: Ladder,
-  entries: Grid<Advance?>,
-  row: Size,
-  column: Size,
-) {
-  require is_retard_ladder(setup, point, smoothed, shift, ladder)
-  require skips_nothing(setup, point, smoothed, shift, ladder)
-  require row < entries.size and column < entries[row].size
-  require if entries[row][column] is some(entry) { ladder.has(entry) } else { ladder.is_empty() }
-  require every advance: Advance {
-    if entries[row][column] is some(entry) and (any next in ladder { entry < next <= advance }) {
-      setup.smoothing.is_too_far_ahead(entries, row, column, advance)
-    }
-  }
-
-  claim obeys_retard(setup, point, smoothed, shift, entries, row, column)
-}
-
-proof fn ladder_is_shifted(
-  setup: Setup,
-  found: Survey,
-  smoothed: Advance?,
-  shift: Shift,
-  is_rough: Bool,
-  ladder: Ladder,
-) {
-  require found.is_right(setup) and found.offers(smoothed, is_rough)
-  require is_retard_ladder(setup, found.point, smoothed, shift, ladder)
-  require skips_nothing(setup, found.point, smoothed, shift, ladder)
-  require not targets_gap(setup, found.point, smoothed, shift)
-  claim smoothing.is_shifted(smoothed, shift, is_rough, ladder)
-}
-
-proof fn no_retard_moves_nothing(setup: Setup, cells: Grid<Cell>) {
-  require has_right_cells(setup, cells) and delays_least(setup, cells)
-  require overshoots_only_for_gap(setup, cells, 0)
-  claim every row in 0..cells.size {
-    every cell in cells[row] { cell.advance() == cell.smoothed() }
-  }
-
-  prove every row in 0..cells.size {
-    every cell in cells[row] { not targets_gap(setup, cell.point, cell.smoothed(), 0) }
-  }
-}
-
-proof fn smoothing_is_unique(setup: Setup, first: Grid<Cell>, second: Grid<Cell>) {
-  require has_right_cells(setup, first) and delays_least(setup, first)
-  require has_right_cells(setup, second) and delays_least(setup, second)
-  claim every row, cells in first {
-    every column, cell in cells {
-      identical(cell.point, second[row][column].point)
-        and cell.smoothed() == second[row][column].smoothed()
-    }
-  }
-
-  prove every row, cells in first {
-    every column, cell in cells { identical(cell.point, second[row][column].point) }
-  }
-
-  prove is_smoothed(setup, first, smoothed_of(second))
-  prove is_smoothed(setup, second, smoothed_of(first))
-}
-
-proof fn tables_agree(setup: Setup, plain: Grid<Cell>, retarded: Grid<Cell>) {
-  require has_right_cells(setup, plain) and delays_least(setup, plain)
-  require has_right_cells(setup, retarded) and delays_least(setup, retarded)
-  require overshoots_only_for_gap(setup, plain, 0)
-  require every row, cells in plain {
-    every column, cell in cells {
-      identical(retarded[row][column].entry?.best, cell.entry?.best)
-    }
-  }
-
-  claim only_delays(plain, retarded)
-
-  no_retard_moves_nothing(setup, plain)
-  smoothing_is_unique(setup, plain, retarded)
 }

@@ -104,13 +104,28 @@ spec fn Survey.is_right(self, setup: Setup) -> Bool {
   if not has_obstacle(setup, @point, @choices.last()?.advance, @obstacle) { return false }
   if not are_later_faults(setup, @point, @choices.first()?.advance, @later_faults) { return false }
   if not is_most_torque(setup, @point, @most_torque_nm) { return false }
-  best = @choices.last()
-    else return every advance: Advance { not is_acceptable(setup, @point, advance) }
+  best = @choices.last() else return has_nothing_acceptable(setup, @point)
   sweep.is_in_order(@choices)
     and has_most_torque(setup, @point, best)
     and has_nothing_later(setup, @point, @choices[0].advance)
     and every choice in @choices {
       is_sound(setup, @point, choice) and gains_from_advance(setup, @point, choice)
+    }
+}
+
+// Some candidate has this torque, and none has more, whether it's acceptable or not.
+spec fn is_most_torque(setup: Setup, point: OperatingPoint, torque_nm: F64) -> Bool {
+  opaque
+  (any advance: Advance {
+    setup.controller.can_use(advance)
+      and sweep.run_trial(setup.engine, point, advance) returns peak
+      and peak.torque_nm() == torque_nm
+  })
+    and every advance: Advance {
+      if setup.controller.can_use(advance) {
+        sweep.run_trial(setup.engine, point, advance) returns other
+          and other.torque_nm() <= torque_nm
+      }
     }
 }
 

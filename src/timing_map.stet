@@ -53,6 +53,8 @@ pub fn build(setup: Setup, retard: Retard = 0) -> Grid<Cell> {
     all_obey_retard(setup, result, shift) and overshoots_only_for_gap(setup, result, shift)
   }
 
+  // This is for `retard_only_delays`. The surveys don't depend on the retard, so it shows that the
+  // best choices don't either.
   claim if succeeds { has_best_choices(survey_all(setup), result) }
 
   surveys = survey_all(setup)
