@@ -38,7 +38,8 @@ tail -n +2 cells.csv | while IFS=, read -r rpm kpa rest; do
     END {
       if (status != "marked") {
         check(entry_verdict == "acceptable" && keeps_limits, "it keeps the limits")
-        check(rival ? best_limit == rival : best_limit ~ /^(torque_peak|range)$/, "best_limit is true")
+        is_peak = best_limit ~ /^(torque_peak|range)$/
+        check(rival ? best_limit == rival : is_peak, "best_limit is true")
       }
 
       split("knock,late_burn,pressure,exhaust", faults)

@@ -24,7 +24,7 @@ check_rows '
   function check_jump(other, jump) {
     if (!(other in entry)) return
     check(angle - entry[other] <= jump || field("status") == "rough", "it is smooth or flagged")
-    check(entry[other] - angle <= jump || status[other] == "rough", "its neighbor is smooth or flagged")
+    check(entry[other] - angle <= jump || status[other] == "rough", "so is its neighbor")
   }
   { check_unchanged("^best_", "the best choice is the same") }
   field("plain_status") == "marked" { check_unchanged(".", "a mark stays"); next }
@@ -32,7 +32,8 @@ check_rows '
     angle = field("advance_deg")
     moved = field("plain_advance_deg") - angle
     check(0 <= moved && moved <= 7.5, "it is no earlier, and no later than was asked")
-    check(field("limit") == (moved > 0 ? "retard" : field("plain_limit")), "the retard is named when it delays")
+    limit = moved > 0 ? "retard" : field("plain_limit")
+    check(field("limit") == limit, "the retard is named when it delays")
     check(angle >= -15 && field("knock_integral") <= 0.9, "it keeps the range and the margin")
     check(field("peak_kpa") <= 7500 && field("exhaust_k") <= 1650, "it keeps the limits")
     check_jump(place(1, 0), 9)
